@@ -10,6 +10,15 @@ pub trait Value = values.Value
 
 pub data Keyframe<P: Position, V: Value> { position: P, value: V }
 
+// How a curve gets from one key to the next.
+pub type Interpolation =
+  | step  // Keeps a key's value until the next key.
+
+// What a curve does beyond one of its ends.
+pub type Extrapolation =
+  | hold    // Keeps the end key's value.
+  | refuse  // Fails with `:before_start` or `:after_end`.
+
 // Why a key was refused.
 pub type KeyError = invalid_position | invalid_value | duplicate_position
 
@@ -23,15 +32,37 @@ KeyError is Shown {
   }
 }
 
+// Why a table has no value to give.
+pub type ReadError = empty | invalid_position | before_start | after_end
+
+ReadError is Shown {
+  fn text(self) -> LogLine {
+    match self {
+      :empty => "the table has no keys"
+      :invalid_position => "the position isn't a number"
+      :before_start => "the position is before the first key"
+      :after_end => "the position is after the last key"
+    }
+  }
+}
+
 pub type Table<P: Position, V: Value> {
   // In order of position, with no two at the same one.
   pub readonly keys: List<Keyframe<P, V>>,
+  pub before: Extrapolation,
+  pub after: Extrapolation,
 }
 
-pub fn Table.new() -> Table<P, V> { Table { keys: [] } }
+pub fn Table.new(before: Extrapolation = :refuse, after: Extrapolation = :refuse) -> Table<P, V> {
+  Table { keys: [], before, after }
+}
 
 // Makes a table from keys in any order, in O(n log n) time.
-pub fn Table.of(take keys: List<Keyframe<P, V>>) -> Table<P, V> fails KeyError {
+pub fn Table.of(
+  take keys: List<Keyframe<P, V>>,
+  before: Extrapolation = :refuse,
+  after: Extrapolation = :refuse,
+) -> Table<P, V> fails KeyError {
   // This comes before the sort, which a NaN would confuse.
   for key in keys { check_key(key.position, key.value) }
 
@@ -41,7 +72,7 @@ pub fn Table.of(take keys: List<Keyframe<P, V>>) -> Table<P, V> fails KeyError {
     if not (ordered[i - 1].position < ordered[i].position) { fail :duplicate_position }
   }
 
-  Table { keys: ordered }
+  Table { keys: ordered, before, after }
 }
 
 // Adds a key at a position that has none. The keys after it have to move along, so use `Table.of`
@@ -69,6 +100,31 @@ pub fn Table.remove(edit self, position: P) -> V? {
   index = @count_before(position)
   if not @is_key_at(index, position) { return none }
   @keys.remove(index).value
+}
+
+// Reads the curve at any position, in O(log n) time.
+pub fn Table.at(self, position: P, interpolation: Interpolation) -> V fails ReadError {
+  if @keys.is_empty() { fail :empty }
+  if position != position { fail :invalid_position }
+
+  index = @count_before(position)
+  if @is_key_at(index, position) { return @keys[index].value }
+
+  if index == 0 {
+    match @before {
+      :hold => @keys[0].value
+      :refuse => fail :before_start
+    }
+  } else if index == @keys.size {
+    match @after {
+      :hold => @keys[index - 1].value
+      :refuse => fail :after_end
+    }
+  } else {
+    match interpolation {
+      :step => @keys[index - 1].value
+    }
+  }
 }
 
 fn check_key<P: Position, V: Value>(position: P, value: V) fails KeyError {

@@ -62,3 +62,39 @@ test "edits agree with a Map" (edits: List<Edit>) {
     expect curve.keys.all(key => model.get(key.position) == key.value)
   }
 }
+
+test "a step keeps each key's value right up to the next" {
+  curve = Table.of(keys_of([(0.0, 1.0), (1.0, 5.0), (3.0, 2.0)]))
+  expect curve.at(0.5, :step) == 1.0
+  expect curve.at((1.0).nextafter(0.0), :step) == 1.0
+  expect curve.at(1.0, :step) == 5.0
+  expect curve.at(2.9, :step) == 5.0
+}
+
+test "a key reads back bit for bit, even at an end that refuses" {
+  keys = keys_of([(0.0, -0.0), (0.1, 1e300), (0.3, 0.1), (7.0, -5e-324)])
+  key = keys[each(0..4)]
+  expect Table.of(keys).at(key.position, each(Interpolation.all)).bits() == key.value.bits()
+}
+
+test "each end has its own rule" {
+  var curve = Table.of(keys_of([(1.0, 10.0), (2.0, 20.0)]), before: :hold)
+  interpolation = each(Interpolation.all)
+  gap = each(1e-15, 5.0, F64.infinity())
+  expect curve.at(1.0 - gap, interpolation) == 10.0
+  expect curve.at(2.0 + gap, interpolation) fails :after_end
+
+  curve.before = :refuse
+  curve.after = :hold
+  expect curve.at(1.0 - gap, interpolation) fails :before_start
+  expect curve.at(2.0 + gap, interpolation) == 20.0
+}
+
+test "an empty table has no value anywhere, and no table has one at NaN" {
+  rule = each(Extrapolation.all)
+  interpolation = each(Interpolation.all)
+  var curve = Table<F64, F64>.new(before: rule, after: rule)
+  expect curve.at(0.0, interpolation) fails :empty
+  curve.add(0.0, 1.0)
+  expect curve.at(F64.nan(), interpolation) fails :invalid_position
+}
