@@ -2,17 +2,20 @@
 
 pub module
 
+import ./numbers
 import ./position as positions
 import ./value as values
 
 pub trait Position = positions.Position
 pub trait Value = values.Value
+pub type Overflow = values.Overflow
 
 pub data Keyframe<P: Position, V: Value> { position: P, value: V }
 
 // How a curve gets from one key to the next.
 pub type Interpolation =
-  | step  // Keeps a key's value until the next key.
+  | step    // Keeps a key's value until the next key.
+  | linear  // Blends the two values, in proportion to the distance covered.
 
 // What a curve does beyond one of its ends.
 pub type Extrapolation =
@@ -33,7 +36,13 @@ KeyError is Shown {
 }
 
 // Why a table has no value to give.
-pub type ReadError = empty | invalid_position | before_start | after_end
+pub type ReadError =
+  | empty
+  | invalid_position
+  | before_start
+  | after_end
+  | invalid_distance
+  | overflow
 
 ReadError is Shown {
   fn text(self) -> LogLine {
@@ -42,6 +51,8 @@ ReadError is Shown {
       :invalid_position => "the position isn't a number"
       :before_start => "the position is before the first key"
       :after_end => "the position is after the last key"
+      :invalid_distance => "a distance is negative or not finite, or is 0 between two keys"
+      :overflow => "the value is too large for its type"
     }
   }
 }
@@ -121,10 +132,29 @@ pub fn Table.at(self, position: P, interpolation: Interpolation) -> V fails Read
       :refuse => fail :after_end
     }
   } else {
-    match interpolation {
-      :step => @keys[index - 1].value
-    }
+    @between(index - 1, position, interpolation) catch Overflow(_) { fail :overflow }
   }
+}
+
+// The number that's a fraction of the way from one finite number to another, for writing a `blend`.
+// It stays in their range for a fraction from 0 to 1, and continues the line for any other.
+pub fn lerp(from: F64, to: F64, fraction: F64) -> F64 { numbers.lerp(from, to, fraction) }
+
+// The value at a position that's between the key at `index` and the next one.
+fn Table.between(self, index: Int, position: P, interpolation: Interpolation) -> V {
+  from = @keys[index]
+  to = @keys[index + 1]
+  if interpolation == :step { return from.value }
+
+  // A measure that rounds can put a position a little further away than the next key.
+  fraction = min(ratio(from.position, position, from.position, to.position), 1.0)
+  var value = from.value.blend(to.value, fraction)
+  values.confine(edit value, from.value, to.value)
+  value
+}
+
+fn ratio<P: Position>(start: P, end: P, unit_start: P, unit_end: P) -> F64 {
+  positions.distance_ratio(start, end, unit_start, unit_end) else fail ReadError.invalid_distance
 }
 
 fn check_key<P: Position, V: Value>(position: P, value: V) fails KeyError {

@@ -98,3 +98,63 @@ test "an empty table has no value anywhere, and no table has one at NaN" {
   curve.add(0.0, 1.0)
   expect curve.at(F64.nan(), interpolation) fails :invalid_position
 }
+
+test "a linear read is in proportion to the distance covered" {
+  curve = Table.of(keys_of([(0.0, 10.0), (4.0, 30.0), (5.0, -10.0)]))
+  expect curve.at(1.0, :linear) == 15.0
+  expect curve.at(4.75, :linear) == 0.0
+}
+
+test "keys can be as far apart, or as close, as their type allows" {
+  largest = F64.max_value()
+  wide = Table.of(keys_of([(-largest, -largest), (largest, largest)]))
+  expect wide.at(0.0, :linear) == 0.0
+  expect wide.at(largest / 2.0, :linear).is_near(largest / 2.0, 1e293)
+  expect Table.of(keys_of([(0.0, 0.0), (1e-323, 8.0)])).at(5e-324, :linear) == 4.0
+
+  var frames = Table<Int, F64>.new()
+  frames.add(Int.min_value(), 0.0)
+  frames.add(Int.max_value() - 4, 2.0)
+  frames.add(Int.max_value(), 10.0)
+  expect frames.at(0, :linear) == 1.0
+  expect frames.at(Int.max_value() - 1, :linear) == 8.0
+}
+
+// Scrambled bits make floats of every size, which generated F64s seldom are.
+fn any_float(bits: u64) -> F64 { F64.from_bits(bits *% 0x9e37_79b9_7f4a_7c15) }
+
+fn table_of_finite(pairs: [(F64, F64)]) -> Table<F64, F64> {
+  var curve = Table<F64, F64>.new()
+  for (position, value) in pairs {
+    if position.is_finite() and value.is_finite() { curve.set(position, value) }
+  }
+
+  curve
+}
+
+// Returns evenly spaced positions from one key to the next, and those that are closest to each.
+fn places_between(start: F64, end: F64) -> List<F64> {
+  var places = List.filled_by(17, n => lerp(start, end, F64(n) / 16.0))
+  places.extend([start.nextafter(end), end.nextafter(start)])
+  places
+}
+
+fn expect_in_range(curve: Table<F64, F64>, interpolation: Interpolation) {
+  for i in 1..curve.keys.size {
+    from = curve.keys[i - 1]
+    to = curve.keys[i]
+    for place in places_between(from.position, to.position) {
+      value = curve.at(place, interpolation)
+      expect min(from.value, to.value) <= value <= max(from.value, to.value)
+    }
+  }
+}
+
+test "a read between keys succeeds, and is in their range" (pairs: List<(F64, F64)>) {
+  for interpolation in Interpolation.all { expect_in_range(table_of_finite(pairs), interpolation) }
+}
+
+test "that holds for numbers of any size" (bits: List<(u64, u64)>) {
+  curve = table_of_finite(bits.map(((position, value)) => (any_float(position), any_float(value))))
+  for interpolation in Interpolation.all { expect_in_range(curve, interpolation) }
+}

@@ -6,10 +6,15 @@ pub trait Position: Ordered + Copy + Owned {
   // How far it is from here to a position that isn't earlier. The unit is yours to choose, since a
   // table only divides one distance by another.
   distance_to(self, later: Self) -> F64 uses nothing
+
+  // Half of that, which is only asked for when a distance is infinite. A type needs its own only if
+  // its positions can be further apart than the largest F64.
+  half_distance_to(self, later: Self) -> F64 uses nothing { @distance_to(later) / 2.0 }
 }
 
 F64 is Position {
   fn distance_to(self, later: F64) -> F64 { later - self }
+  fn half_distance_to(self, later: F64) -> F64 { later / 2.0 - self / 2.0 }
 }
 
 // Subtracting before converting keeps large neighbours, such as times in nanoseconds, apart.
@@ -21,4 +26,17 @@ Int is Position {
 // infinities, and whatever a type's own measure doesn't cover, such as 0 on a logarithmic scale.
 pub fn can_have_key<P: Position>(position: P) -> Bool {
   position == position and position.distance_to(position) == 0.0
+}
+
+// Divides the distance from `start` to `end` by that from `unit_start` to `unit_end`. It returns
+// none if either is negative or can't be measured, or if the second is 0.
+pub fn distance_ratio<P: Position>(start: P, end: P, unit_start: P, unit_end: P) -> F64? {
+  length = start.distance_to(end)
+  unit = unit_start.distance_to(unit_end)
+  if not (length >= 0.0 and unit > 0.0) { return none }
+  if length.is_finite() and unit.is_finite() { return length / unit }
+
+  half_length = start.half_distance_to(end)
+  half_unit = unit_start.half_distance_to(unit_end)
+  if half_length.is_finite() and half_unit.is_finite() { half_length / half_unit } else { none }
 }

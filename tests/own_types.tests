@@ -1,0 +1,81 @@
+// Tables of a user's own types. These tests see only what a user would.
+import keyframes { Keyframe, Position, Table, Value }
+
+fn two_keys<V: Value>(take first: V, take second: V) -> Table<F64, V> {
+  Table.of([Keyframe { position: 0.0, value: first }, Keyframe { position: 1.0, value: second }])
+}
+
+// A frequency, on a scale where every octave is as long as any other.
+type Hertz = distinct F64
+
+Hertz is Position {
+  fn distance_to(self, later: Hertz) -> F64 { F64(later).log2() - F64(self).log2() }
+}
+
+test "positions are measured in their own way" {
+  var gain = Table<Hertz, F64>.new()
+  gain.add(100.0, 0.0)
+  gain.add(1600.0, -12.0)
+  expect gain.at(400.0, :linear).is_near(-6.0, 1e-12)
+  expect gain.add(each(Hertz(0.0), Hertz(-1.0)), 0.0) fails :invalid_position
+}
+
+// It reports whatever distance it holds, which is kept as bits so that a NaN can be compared.
+data Mismeasured { place: Int, distance: u64 }
+Mismeasured is Ordered
+
+Mismeasured is Position {
+  fn distance_to(self, later: Mismeasured) -> F64 {
+    if self == later { 0.0 } else { F64.from_bits(@distance) }
+  }
+}
+
+test "a broken measure fails the reads that need it" {
+  distance = each(0.0, -1.0, F64.nan(), F64.infinity()).bits()
+  var curve = Table<Mismeasured, F64>.new()
+  curve.add(Mismeasured { place: 0, distance }, 1.0)
+  curve.add(Mismeasured { place: 2, distance }, 2.0)
+  expect curve.at(Mismeasured { place: 1, distance }, :linear) fails :invalid_distance
+  expect curve.at(Mismeasured { place: 1, distance }, :step) == 1.0
+}
+
+// A compass bearing turns the short way round, so it has no range to stay in, and no components.
+data Bearing { degrees: F64 }
+
+Bearing is Value {
+  fn blend(self, to: Bearing, fraction: F64) -> Bearing {
+    turn = (to.degrees - @degrees + 180.0).floor_mod(360.0) - 180.0
+    Bearing { degrees: (@degrees + turn * fraction).floor_mod(360.0) }
+  }
+}
+
+test "values are blended in their own way" {
+  curve = two_keys(Bearing { degrees: 350.0 }, Bearing { degrees: 30.0 })
+  expect curve.at(0.5, :linear).degrees == 10.0
+}
+
+// Its blend is off by however much the earlier key says.
+data Sloppy { number: F64, error: F64 = 0.0 }
+
+Sloppy is Value {
+  component_count = 1
+
+  fn blend(self, to: Sloppy, fraction: F64) -> Sloppy {
+    Sloppy { number: keyframes.lerp(@number, to.number, fraction) + @error }
+  }
+
+  fn component(self, _index: Int) -> F64 { @number }
+  fn set_component(edit self, _index: Int, number: F64) { @number = number }
+}
+
+fn sloppy_curve(error: F64) -> Table<F64, Sloppy> {
+  two_keys(Sloppy { number: 1.0, error }, Sloppy { number: 2.0 })
+}
+
+test "a blend can't take a component out of range, or spoil a key" {
+  expect sloppy_curve(0.25).at(0.5, :linear).number == 1.75
+  expect sloppy_curve(9.0).at(0.5, :linear).number == 2.0
+  expect sloppy_curve(-9.0).at(0.5, :linear).number == 1.0
+  expect sloppy_curve(0.25).at(0.0, :linear) == Sloppy { number: 1.0, error: 0.25 }
+  expect sloppy_curve(each(F64.nan(), F64.infinity())).at(0.5, :linear) fails :overflow
+}
