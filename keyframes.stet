@@ -2,6 +2,7 @@
 
 pub module
 
+import ./cubic
 import ./numbers
 import ./position as positions
 import ./value as values
@@ -16,6 +17,7 @@ pub data Keyframe<P: Position, V: Value> { position: P, value: V }
 pub type Interpolation =
   | step    // Keeps a key's value until the next key.
   | linear  // Blends the two values, in proportion to the distance covered.
+  | cubic   // Takes each numeric component along a smooth curve that never overshoots.
 
 // What a curve does beyond one of its ends.
 pub type Extrapolation =
@@ -41,6 +43,7 @@ pub type ReadError =
   | invalid_position
   | before_start
   | after_end
+  | no_components
   | invalid_distance
   | overflow
 
@@ -51,6 +54,7 @@ ReadError is Shown {
       :invalid_position => "the position isn't a number"
       :before_start => "the position is before the first key"
       :after_end => "the position is after the last key"
+      :no_components => "cubic interpolation needs values that have numeric components"
       :invalid_distance => "a distance is negative or not finite, or is 0 between two keys"
       :overflow => "the value is too large for its type"
     }
@@ -145,12 +149,51 @@ fn Table.between(self, index: Int, position: P, interpolation: Interpolation) ->
   from = @keys[index]
   to = @keys[index + 1]
   if interpolation == :step { return from.value }
+  if interpolation == :cubic and V.component_count == 0 { fail ReadError.no_components }
 
   // A measure that rounds can put a position a little further away than the next key.
   fraction = min(ratio(from.position, position, from.position, to.position), 1.0)
   var value = from.value.blend(to.value, fraction)
+  if interpolation == :cubic { @set_cubic_components(edit value, index, fraction) }
   values.confine(edit value, from.value, to.value)
   value
+}
+
+// Slopes depend only on the four nearest keys, and are worked out for each read. So there's nothing
+// for an edit to keep up to date, and nothing that could remember the order of the edits.
+fn Table.set_cubic_components(self, edit value: V, index: Int, fraction: F64) {
+  from = @keys[index]
+  to = @keys[index + 1]
+  width_before = if index > 0 { @relative_width(index - 1, index) } else { none }
+  width_after = if index + 2 < @keys.size { @relative_width(index + 1, index) } else { none }
+
+  for component in 0..V.component_count {
+    start = from.value.component(component)
+    finish = to.value.component(component)
+
+    var start_slope = cubic.end_slope, finish_slope = cubic.end_slope
+    if width_before is some(width) {
+      start_slope = cubic.slope(@keys[index - 1].value.component(component), start, finish, width)
+    }
+
+    if width_after is some(width) {
+      finish_slope = cubic.slope(@keys[index + 2].value.component(component), finish, start, width)
+    }
+
+    progress = cubic.progress(fraction, start_slope, finish_slope)
+    value.set_component(component, numbers.lerp(start, finish, progress))
+  }
+}
+
+// The width of the segment that starts at `index`, divided by that of the one that starts at
+// `unit`.
+fn Table.relative_width(self, index: Int, unit: Int) -> F64 {
+  ratio(
+    @keys[index].position,
+    @keys[index + 1].position,
+    @keys[unit].position,
+    @keys[unit + 1].position,
+  )
 }
 
 fn ratio<P: Position>(start: P, end: P, unit_start: P, unit_end: P) -> F64 {

@@ -158,3 +158,29 @@ test "that holds for numbers of any size" (bits: List<(u64, u64)>) {
   curve = table_of_finite(bits.map(((position, value)) => (any_float(position), any_float(value))))
   for interpolation in Interpolation.all { expect_in_range(curve, interpolation) }
 }
+
+test "a cubic eases into a plateau, and is flat along it" {
+  curve = Table.of(keys_of([(0.0, 0.1), (1.0, 0.1), (2.0, 8.1), (3.0, 8.1)]))
+  expect places_between(0.0, 1.0).all(place => curve.at(place, :cubic) == 0.1)
+  expect curve.at(1.25, :cubic).is_near(1.35, 1e-12)
+  expect curve.at(1.5, :cubic).is_near(4.1, 1e-12)
+}
+
+test "a cubic through two keys, or through keys in a line, is that line" {
+  keys = keys_of([(0.0, 1.0), (8.0, 17.0), (9.0, 19.0), (12.0, 25.0)])
+  curve = Table.of(keys[..each(2..5)])
+  for place in places_between(0.0, curve.keys[curve.keys.size - 1].position) {
+    expect curve.at(place, :cubic).is_near(1.0 + 2.0 * place, 1e-12)
+  }
+}
+
+test "a cubic has the same shape at any scale" {
+  pairs = [(-3.0, -3.0), (-2.0, -2.5), (2.5, 2.0), (3.0, 3.0)]
+  across = each(1e-300, 1.0, 5e307)
+  up = each(1e-300, 1.0, 5e307)
+  scaled = Table.of(keys_of(pairs.map(((position, value)) => (position * across, value * up))))
+  for place in places_between(-2.9, 2.9) {
+    expected = Table.of(keys_of(pairs)).at(place, :cubic)
+    expect (scaled.at(place * across, :cubic) / up).is_near(expected, 1e-12)
+  }
+}

@@ -79,3 +79,10 @@ test "a blend can't take a component out of range, or spoil a key" {
   expect sloppy_curve(0.25).at(0.0, :linear) == Sloppy { number: 1.0, error: 0.25 }
   expect sloppy_curve(each(F64.nan(), F64.infinity())).at(0.5, :linear) fails :overflow
 }
+
+test "a cubic needs components, and takes them from the keys and not from the blend" {
+  bearings = two_keys(Bearing { degrees: 350.0 }, Bearing { degrees: 30.0 })
+  expect bearings.at(0.5, :cubic) fails :no_components
+  expect bearings.at(1.0, :cubic).degrees == 30.0
+  expect sloppy_curve(0.25).at(0.5, :cubic) == Sloppy { number: 1.5 }
+}

@@ -1,0 +1,41 @@
+// Monotone cubic interpolation, with the slopes of Fritsch and Butland (1984), as in PCHIP.
+//
+// Everything here is relative to one segment, which is scaled to run from (0, 0) to (1, 1), so that
+// a straight line has a slope of 1. That keeps the arithmetic from overflowing for very large or
+// very small keys. The cubic never turns back as long as both of its slopes are from 0 to 3.
+
+// The slope at the first or last key, which points straight at its only neighbour.
+pub const end_slope = 1.0
+
+// The slope at a key where a segment meets another. `near` is the number at that key, `far` is at
+// the segment's other end, and `outer` is at the other segment's. `outer_width` is the other
+// segment's width, divided by this one's.
+pub fn slope(outer: F64, near: F64, far: F64, outer_width: F64) -> F64 {
+  // Anything but a flat slope would overshoot at a peak, a trough or the edge of a plateau.
+  if not (outer < near < far or outer > near > far) { return 0.0 }
+
+  // How many times steeper this segment is than the other. It's NaN only if their widths and their
+  // heights both differ by more than an F64 can express, and a flat slope is always safe.
+  steepness = rise_ratio(outer, near, far) * outer_width
+  if steepness.is_nan() { return 0.0 }
+
+  // A harmonic mean of the two segments' slopes, in which the narrower one counts for more.
+  share = 1.0 / (1.0 + outer_width)
+  3.0 / ((2.0 - share) + (1.0 + share) * steepness)
+}
+
+// How much of its rise a segment has made, at a fraction of its width.
+pub fn progress(fraction: F64, start_slope: F64, finish_slope: F64) -> F64 {
+  rest = 1.0 - fraction
+  bend = (start_slope - 1.0) * rest - (finish_slope - 1.0) * fraction
+
+  // Only rounding can take this past 0 or 1.
+  (fraction + fraction * rest * bend).clamp(0.0, 1.0)
+}
+
+fn rise_ratio(outer: F64, near: F64, far: F64) -> F64 {
+  rise = far - near
+  outer_rise = near - outer
+  if rise.is_finite() and outer_rise.is_finite() { return rise / outer_rise }
+  (far / 2.0 - near / 2.0) / (near / 2.0 - outer / 2.0)
+}

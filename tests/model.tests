@@ -1,0 +1,95 @@
+// Compares tables with a slow, plain model, which is written from the textbook formulas.
+import keyframes { Interpolation, Keyframe, Table }
+import random
+
+type Point = Keyframe<F64, F64>
+
+fn secant(points: [Point], i: Int) -> F64 {
+  (points[i + 1].value - points[i].value) / (points[i + 1].position - points[i].position)
+}
+
+fn model_slope(points: [Point], i: Int) -> F64 {
+  if i == 0 { return secant(points, 0) }
+  if i == points.size - 1 { return secant(points, i - 1) }
+  if secant(points, i - 1) * secant(points, i) <= 0.0 { return 0.0 }
+
+  left = points[i].position - points[i - 1].position
+  right = points[i + 1].position - points[i].position
+  w1 = 2.0 * right + left
+  w2 = right + 2.0 * left
+  (w1 + w2) / (w1 / secant(points, i - 1) + w2 / secant(points, i))
+}
+
+// The points are in order, and x is from the first to the last.
+fn model_at(points: [Point], x: F64, interpolation: Interpolation) -> F64 {
+  i = points.count(point => point.position <= x) - 1
+  if points[i].position == x { return points[i].value }
+
+  width = points[i + 1].position - points[i].position
+  t = (x - points[i].position) / width
+  match interpolation {
+    :step => points[i].value
+    :linear => (1.0 - t) * points[i].value + t * points[i + 1].value
+    :cubic => (2.0 * t * t * t - 3.0 * t * t + 1.0) * points[i].value
+      + (t * t * t - 2.0 * t * t + t) * width * model_slope(points, i)
+      + (3.0 * t * t - 2.0 * t * t * t) * points[i + 1].value
+      + (t * t * t - t * t) * width * model_slope(points, i + 1)
+  }
+}
+
+// Keys at distinct positions, in the order that they were generated.
+fn points_of(pairs: [(i8, i8)]) -> List<Point> {
+  Map.of_pairs(pairs).map((position, value) => Point { position: F64(position), value: F64(value) })
+}
+
+// Returns positions from the first key to the last, a quarter apart.
+fn places_along(curve: Table<F64, F64>) -> List<F64> {
+  List.filled_by(1024, i => F64(i) / 4.0 - 128.0).filter(place => {
+    curve.keys.any(key => key.position <= place) and curve.keys.any(key => key.position >= place)
+  })
+}
+
+test "a table agrees with the model" (pairs: List<(i8, i8)>, interpolation: Interpolation) {
+  curve = Table.of(points_of(pairs))
+  points = points_of(pairs).sorted_by(point => point.position)
+  for place in places_along(curve) {
+    expect curve.at(place, interpolation).is_near(model_at(points, place, interpolation), 1e-10)
+  }
+}
+
+test "a cubic through rising keys never falls" (steps: List<(u8, u8)>) {
+  var curve = Table<F64, F64>.new(), position = -128.0, value = 0.0
+  for (gap, rise) in steps {
+    position += F64(gap % 16) + 1.0
+    value += F64(rise).powi(3)
+    curve.add(position, value)
+  }
+
+  expect places_along(curve).map(place => curve.at(place, :cubic)).is_sorted()
+}
+
+test "a cubic has no corner at a key" (pairs: List<(i8, i8)>) {
+  curve = Table.of(points_of(pairs))
+  for i in 1..curve.keys.size - 1 {
+    key = curve.keys[i]
+    arriving = (key.value - curve.at(key.position - 1e-6, :cubic)) / 1e-6
+    leaving = (curve.at(key.position + 1e-6, :cubic) - key.value) / 1e-6
+    expect arriving.is_near(leaving, 0.01)
+  }
+}
+
+test "the order of adding keys doesn't change a bit of the curve" (
+  pairs: List<(i8, i8)>,
+  seed: u64,
+  interpolation: Interpolation,
+) {
+  var points = points_of(pairs), rng = random.new(seed)
+  at_once = Table.of(points)
+  rng.shuffle(edit points)
+  var one_by_one = Table<F64, F64>.new()
+  for point in points { one_by_one.add(point.position, point.value) }
+
+  for place in places_along(at_once) {
+    expect one_by_one.at(place, interpolation).bits() == at_once.at(place, interpolation).bits()
+  }
+}
