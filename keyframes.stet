@@ -22,6 +22,7 @@ pub type Interpolation =
 // What a curve does beyond one of its ends.
 pub type Extrapolation =
   | hold    // Keeps the end key's value.
+  | extend  // Continues the curve's slope. Steps and a lone key have none, and so are held.
   | refuse  // Fails with `:before_start` or `:after_end`.
 
 // Why a key was refused.
@@ -125,18 +126,14 @@ pub fn Table.at(self, position: P, interpolation: Interpolation) -> V fails Read
   index = @count_before(position)
   if @is_key_at(index, position) { return @keys[index].value }
 
-  if index == 0 {
-    match @before {
-      :hold => @keys[0].value
-      :refuse => fail :before_start
-    }
+  (if index == 0 {
+    @before_start(position, interpolation)
   } else if index == @keys.size {
-    match @after {
-      :hold => @keys[index - 1].value
-      :refuse => fail :after_end
-    }
+    @after_end(position, interpolation)
   } else {
-    @between(index - 1, position, interpolation) catch Overflow(_) { fail :overflow }
+    @between(index - 1, position, interpolation)
+  }) catch Overflow(_) {
+    fail :overflow
   }
 }
 
@@ -144,12 +141,55 @@ pub fn Table.at(self, position: P, interpolation: Interpolation) -> V fails Read
 // It stays in their range for a fraction from 0 to 1, and continues the line for any other.
 pub fn lerp(from: F64, to: F64, fraction: F64) -> F64 { numbers.lerp(from, to, fraction) }
 
+fn Table.before_start(self, position: P, interpolation: Interpolation) -> V {
+  first = @keys[0]
+  match @before {
+    :refuse => fail ReadError.before_start
+    :extend if @has_slope(interpolation) => {
+      second = @keys[1]
+      widths = ratio(position, first.position, first.position, second.position)
+      extended(first.value, second.value, widths, interpolation)
+    }
+    :hold | :extend => first.value
+  }
+}
+
+fn Table.after_end(self, position: P, interpolation: Interpolation) -> V {
+  last = @keys[@keys.size - 1]
+  match @after {
+    :refuse => fail ReadError.after_end
+    :extend if @has_slope(interpolation) => {
+      previous = @keys[@keys.size - 2]
+      widths = ratio(last.position, position, previous.position, last.position)
+      extended(last.value, previous.value, widths, interpolation)
+    }
+    :hold | :extend => last.value
+  }
+}
+
+fn Table.has_slope(self, interpolation: Interpolation) -> Bool {
+  interpolation != :step and @keys.size >= 2
+}
+
+// The value beyond an end key, by some number of widths of the segment that joins it to `inner`.
+fn extended<V: Value>(end: V, inner: V, widths: F64, interpolation: Interpolation) -> V {
+  check_components<V>(interpolation)
+  if not widths.is_finite() { fail Overflow {} }
+
+  var value = end.blend(inner, -widths)
+
+  // A cubic's slope at an end points straight at the next key, even if the blend isn't straight.
+  if interpolation == :cubic { values.set_straight(edit value, end, inner, -widths) }
+  if not values.is_finite(value) { fail Overflow {} }
+  value
+}
+
 // The value at a position that's between the key at `index` and the next one.
 fn Table.between(self, index: Int, position: P, interpolation: Interpolation) -> V {
   from = @keys[index]
   to = @keys[index + 1]
   if interpolation == :step { return from.value }
-  if interpolation == :cubic and V.component_count == 0 { fail ReadError.no_components }
+  check_components<V>(interpolation)
 
   // A measure that rounds can put a position a little further away than the next key.
   fraction = min(ratio(from.position, position, from.position, to.position), 1.0)
@@ -194,6 +234,10 @@ fn Table.relative_width(self, index: Int, unit: Int) -> F64 {
     @keys[unit].position,
     @keys[unit + 1].position,
   )
+}
+
+fn check_components<V: Value>(interpolation: Interpolation) {
+  if interpolation == :cubic and V.component_count == 0 { fail ReadError.no_components }
 }
 
 fn ratio<P: Position>(start: P, end: P, unit_start: P, unit_end: P) -> F64 {

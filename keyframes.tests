@@ -184,3 +184,32 @@ test "a cubic has the same shape at any scale" {
     expect (scaled.at(place * across, :cubic) / up).is_near(expected, 1e-12)
   }
 }
+
+test "an end that extends continues the line through its last two keys" {
+  keys = keys_of([(0.0, 0.0), (2.0, 1.0), (3.0, 10.0), (7.0, 2.0)])
+  curve = Table.of(keys, before: :extend, after: :extend)
+  interpolation = each(Interpolation.linear, Interpolation.cubic)
+  expect curve.at(-4.0, interpolation) == -2.0
+  expect curve.at(9.0, interpolation) == -2.0
+  expect curve.at(-4.0, :step) == 0.0 and curve.at(9.0, :step) == 2.0
+}
+
+test "a lone key is a flat curve, unless an end refuses" {
+  interpolation = each(Interpolation.all)
+  rule = each(Extrapolation.hold, Extrapolation.extend)
+  flat = Table.of(keys_of([(1.0, 7.0)]), before: rule, after: rule)
+  expect flat.at(each(-5.0, 1.0, 5.0), interpolation) == 7.0
+
+  strict = Table.of(keys_of([(1.0, 7.0)]))
+  expect strict.at(1.0, interpolation) == 7.0
+  expect strict.at(0.0, interpolation) fails :before_start
+  expect strict.at(2.0, interpolation) fails :after_end
+}
+
+test "extending too far fails, and never gives an infinity" {
+  curve = Table.of(keys_of([(0.0, 0.0), (0.5, 1e300)]), before: :extend, after: :extend)
+  interpolation = each(Interpolation.linear, Interpolation.cubic)
+  direction = each(-1.0, 1.0)
+  expect curve.at(direction * each(1e10, F64.max_value()), interpolation) fails :overflow
+  expect curve.at(direction * F64.infinity(), interpolation) fails :invalid_distance
+}

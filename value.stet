@@ -8,7 +8,9 @@ pub data Overflow {}
 // What a key holds. A value can show some or all of itself as numeric components, and between two
 // keys a table keeps each of those in their range, whatever `blend` returns.
 pub trait Value: Copy + Owned {
-  // The value that's a fraction of the way from this one to another.
+  // The value that's a fraction of the way from this one to another. Between keys, the fraction
+  // is from 0 to 1. To extend a curve, an end key is blended away from its neighbour, by a negative
+  // fraction.
   blend(self, to: Self, fraction: F64) -> Self fails Overflow uses nothing
 
   const component_count: Int = 0
@@ -38,6 +40,15 @@ pub fn is_finite<V: Value>(value: V) -> Bool {
   }
 
   true
+}
+
+// Sets each component of a value to a fraction of the way along the line between two others.
+pub fn set_straight<V: Value>(edit value: V, from: V, to: V, fraction: F64) fails Overflow {
+  for index in 0..V.component_count {
+    number = numbers.lerp(from.component(index), to.component(index), fraction)
+    if not number.is_finite() { fail Overflow {} }
+    value.set_component(index, number)
+  }
 }
 
 // Pulls each component of a value into the range that it has in two others. An infinity or a NaN

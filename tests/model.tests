@@ -20,9 +20,15 @@ fn model_slope(points: [Point], i: Int) -> F64 {
   (w1 + w2) / (w1 / secant(points, i - 1) + w2 / secant(points, i))
 }
 
-// The points are in order, and x is from the first to the last.
+// The points are in order, and there is at least one. Both ends extend.
 fn model_at(points: [Point], x: F64, interpolation: Interpolation) -> F64 {
   i = points.count(point => point.position <= x) - 1
+  if i < 0 or i == points.size - 1 {
+    end = max(i, 0)
+    slope = if interpolation == :step or points.size == 1 { 0.0 } else { model_slope(points, end) }
+    return points[end].value + slope * (x - points[end].position)
+  }
+
   if points[i].position == x { return points[i].value }
 
   width = points[i + 1].position - points[i].position
@@ -42,15 +48,17 @@ fn points_of(pairs: [(i8, i8)]) -> List<Point> {
   Map.of_pairs(pairs).map((position, value) => Point { position: F64(position), value: F64(value) })
 }
 
-// Returns positions from the first key to the last, a quarter apart.
+fn table_of(take points: List<Point>) -> Table<F64, F64> {
+  Table.of(points, before: :extend, after: :extend)
+}
+
+// Returns positions a quarter apart, which cover every i8 and a little more.
 fn places_along(curve: Table<F64, F64>) -> List<F64> {
-  List.filled_by(1024, i => F64(i) / 4.0 - 128.0).filter(place => {
-    curve.keys.any(key => key.position <= place) and curve.keys.any(key => key.position >= place)
-  })
+  if curve.keys.is_empty() { [] } else { List.filled_by(1041, i => F64(i) / 4.0 - 130.0) }
 }
 
 test "a table agrees with the model" (pairs: List<(i8, i8)>, interpolation: Interpolation) {
-  curve = Table.of(points_of(pairs))
+  curve = table_of(points_of(pairs))
   points = points_of(pairs).sorted_by(point => point.position)
   for place in places_along(curve) {
     expect curve.at(place, interpolation).is_near(model_at(points, place, interpolation), 1e-10)
@@ -58,7 +66,7 @@ test "a table agrees with the model" (pairs: List<(i8, i8)>, interpolation: Inte
 }
 
 test "a cubic through rising keys never falls" (steps: List<(u8, u8)>) {
-  var curve = Table<F64, F64>.new(), position = -128.0, value = 0.0
+  var curve = table_of([]), position = -128.0, value = 0.0
   for (gap, rise) in steps {
     position += F64(gap % 16) + 1.0
     value += F64(rise).powi(3)
@@ -68,10 +76,9 @@ test "a cubic through rising keys never falls" (steps: List<(u8, u8)>) {
   expect places_along(curve).map(place => curve.at(place, :cubic)).is_sorted()
 }
 
-test "a cubic has no corner at a key" (pairs: List<(i8, i8)>) {
-  curve = Table.of(points_of(pairs))
-  for i in 1..curve.keys.size - 1 {
-    key = curve.keys[i]
+test "a cubic has no corner at any key, even where it's extended" (pairs: List<(i8, i8)>) {
+  curve = table_of(points_of(pairs))
+  for key in curve.keys {
     arriving = (key.value - curve.at(key.position - 1e-6, :cubic)) / 1e-6
     leaving = (curve.at(key.position + 1e-6, :cubic) - key.value) / 1e-6
     expect arriving.is_near(leaving, 0.01)
@@ -84,9 +91,9 @@ test "the order of adding keys doesn't change a bit of the curve" (
   interpolation: Interpolation,
 ) {
   var points = points_of(pairs), rng = random.new(seed)
-  at_once = Table.of(points)
+  at_once = table_of(points)
   rng.shuffle(edit points)
-  var one_by_one = Table<F64, F64>.new()
+  var one_by_one = table_of([])
   for point in points { one_by_one.add(point.position, point.value) }
 
   for place in places_along(at_once) {

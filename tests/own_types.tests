@@ -86,3 +86,15 @@ test "a cubic needs components, and takes them from the keys and not from the bl
   expect bearings.at(1.0, :cubic).degrees == 30.0
   expect sloppy_curve(0.25).at(0.5, :cubic) == Sloppy { number: 1.5 }
 }
+
+test "a linear curve is extended by the blend, and a cubic's components by a straight line" {
+  var bearings = two_keys(Bearing { degrees: 310.0 }, Bearing { degrees: 350.0 })
+  bearings.after = :extend
+  expect bearings.at(2.0, :linear).degrees == 30.0
+  expect bearings.at(2.0, :cubic) fails :no_components
+
+  var sloppy = sloppy_curve(0.25)
+  sloppy.before = :extend
+  expect sloppy.at(-2.0, :linear).number == -0.75
+  expect sloppy.at(-2.0, :cubic).number == -1.0
+}
