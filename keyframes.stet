@@ -141,6 +141,12 @@ pub fn Table.at(self, position: P, interpolation: Interpolation) -> V fails Read
 // It stays in their range for a fraction from 0 to 1, and continues the line for any other.
 pub fn lerp(from: F64, to: F64, fraction: F64) -> F64 { numbers.lerp(from, to, fraction) }
 
+// A ready-made `blend`, which moves each component in a straight line, and takes the rest of the
+// value from `from`.
+pub fn blend_components<V: Value>(from: V, to: V, fraction: F64) -> V fails Overflow {
+  values.blend_components(from, to, fraction)
+}
+
 fn Table.before_start(self, position: P, interpolation: Interpolation) -> V {
   first = @keys[0]
   match @before {

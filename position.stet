@@ -17,9 +17,21 @@ F64 is Position {
   fn half_distance_to(self, later: F64) -> F64 { later / 2.0 - self / 2.0 }
 }
 
+F32 is Position {
+  fn distance_to(self, later: F32) -> F64 { F64(later) - F64(self) }
+}
+
 // Subtracting before converting keeps large neighbours, such as times in nanoseconds, apart.
 Int is Position {
   fn distance_to(self, later: Int) -> F64 { F64(i128(later) - i128(self)) }
+}
+
+Duration is Position {
+  fn distance_to(self, later: Duration) -> F64 { F64(later.micros() - @micros()) }
+}
+
+Moment is Position {
+  fn distance_to(self, later: Moment) -> F64 { F64(later.micros() - @micros()) }
 }
 
 // A key needs a position that can be ordered and measured from. That rules out NaN and the

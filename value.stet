@@ -1,5 +1,7 @@
 // What a table needs of its values, and the types that can be values as they are.
 
+import type_parts { Array }
+import vectors { Vec2, Vec3, Vec4 }
 import ./numbers
 
 // A result is too large for its type.
@@ -32,6 +34,112 @@ F64 is Value {
   fn blend(self, to: F64, fraction: F64) -> F64 { numbers.lerp(self, to, fraction) }
   fn component(self, _index: Int) -> F64 { self }
   fn set_component(edit self, _index: Int, number: F64) { self = number }
+}
+
+F32 is Value {
+  component_count = 1
+
+  fn blend(self, to: F32, fraction: F64) -> F32 { blend_components(self, to, fraction) }
+  fn component(self, _index: Int) -> F64 { F64(self) }
+
+  fn set_component(edit self, _index: Int, number: F64) {
+    rounded = F32(number)
+    if not rounded.is_finite() { fail Overflow {} }
+    self = rounded
+  }
+}
+
+// Int itself isn't a Value, because a larger one can't be an F64 without being rounded, which could
+// take it out of its neighbours' range.
+SafeInt is Value {
+  component_count = 1
+
+  fn blend(self, to: SafeInt, fraction: F64) -> SafeInt { blend_components(self, to, fraction) }
+  fn component(self, _index: Int) -> F64 { F64(self) }
+
+  fn set_component(edit self, _index: Int, number: F64) {
+    self = number.round().to_int(-(1 << 53), 1 << 53) else fail Overflow {}
+  }
+}
+
+u8 is Value {
+  component_count = 1
+
+  fn blend(self, to: u8, fraction: F64) -> u8 { blend_components(self, to, fraction) }
+  fn component(self, _index: Int) -> F64 { F64(self) }
+
+  fn set_component(edit self, _index: Int, number: F64) {
+    self = u8(number.round().to_int(0, 255) else fail Overflow {})
+  }
+}
+
+// These have nothing between one value and another, so they keep a key's until the next.
+Bool is Value {
+  fn blend(self, _to: Bool, _fraction: F64) -> Bool { self }
+}
+
+Text is Value {
+  fn blend(self, _to: Text, _fraction: F64) -> Text { self }
+}
+
+Array<T: Value, n> is Value {
+  component_count = n * T.component_count
+
+  fn blend(self, to: [T; n], fraction: F64) -> [T; n] {
+    var items = copy self
+    for i in 0..n { items[i] = self[i].blend(to[i], fraction) }
+    items
+  }
+
+  fn component(self, index: Int) -> F64 {
+    self[index / T.component_count].component(index % T.component_count)
+  }
+
+  fn set_component(edit self, index: Int, number: F64) {
+    self[index / T.component_count].set_component(index % T.component_count, number)
+  }
+}
+
+Vec2<T: Float + Value> is Value {
+  component_count = 2
+
+  fn blend(self, to: Vec2<T>, fraction: F64) -> Vec2<T> { blend_components(self, to, fraction) }
+  fn component(self, index: Int) -> F64 { [@x, @y][index].component(0) }
+
+  fn set_component(edit self, index: Int, number: F64) {
+    edit part = if index == 0 { @x } else { @y }
+    part.set_component(0, number)
+  }
+}
+
+Vec3<T: Float + Value> is Value {
+  component_count = 3
+
+  fn blend(self, to: Vec3<T>, fraction: F64) -> Vec3<T> { blend_components(self, to, fraction) }
+  fn component(self, index: Int) -> F64 { [@x, @y, @z][index].component(0) }
+
+  fn set_component(edit self, index: Int, number: F64) {
+    edit part = if index == 0 { @x } else if index == 1 { @y } else { @z }
+    part.set_component(0, number)
+  }
+}
+
+Vec4<T: Float + Value> is Value {
+  component_count = 4
+
+  fn blend(self, to: Vec4<T>, fraction: F64) -> Vec4<T> { blend_components(self, to, fraction) }
+  fn component(self, index: Int) -> F64 { [@x, @y, @z, @w][index].component(0) }
+
+  fn set_component(edit self, index: Int, number: F64) {
+    edit part = if index == 0 { @x } else if index == 1 { @y } else if index == 2 { @z } else { @w }
+    part.set_component(0, number)
+  }
+}
+
+pub fn blend_components<V: Value>(from: V, to: V, fraction: F64) -> V fails Overflow {
+  var value = copy from
+  set_straight(edit value, from, to, fraction)
+  value
 }
 
 pub fn is_finite<V: Value>(value: V) -> Bool {

@@ -1,0 +1,93 @@
+// Tables of the types that the package supports as they are.
+import keyframes { Interpolation, Position, Table, Value }
+import vectors { Vec2, Vec3, Vec4, vec2, vec3, vec4 }
+
+// A table with a key at every fourth frame.
+fn spaced<V: Value>(values: [V]) -> Table<Int, V> {
+  var curve = Table<Int, V>.new(before: :extend, after: :extend)
+  for index, value in values { curve.add(4 * index, value) }
+  curve
+}
+
+fn fraction_at<P: Position>(start: P, place: P, end: P) -> F64 {
+  var curve = Table<P, F64>.new()
+  curve.add(start, 0.0)
+  curve.add(end, 1.0)
+  curve.at(place, :linear)
+}
+
+expect fraction_at(1s, 1500ms, 3s) == 0.25
+expect fraction_at(Moment.from_ms(-1), Moment.from_ms(0), Moment.from_ms(3)) == 0.25
+expect fraction_at(-F32.max_value(), F32(0.0), F32.max_value()) == 0.5
+
+test "whole numbers are rounded to the nearest" {
+  interpolation = each(Interpolation.linear, Interpolation.cubic)
+  bytes = spaced<u8>([0, 9])
+  expect [1, 2, 3].map(frame => bytes.at(frame, interpolation)) == [2, 5, 7]
+  ints = spaced<SafeInt>([0, -9])
+  expect [1, 2, 3].map(frame => ints.at(frame, interpolation)) == [-2, -5, -7]
+}
+
+test "extending past the limit of a type fails" {
+  interpolation = each(Interpolation.linear, Interpolation.cubic)
+  expect spaced<u8>([5, 205]).at(5, interpolation) == 255
+  expect spaced<u8>([5, 205]).at(each(-1, 6), interpolation) fails :overflow
+  expect spaced<SafeInt>([0, 1 << 53]).at(5, interpolation) fails :overflow
+  expect spaced([F32(0.0), F32.max_value()]).at(5, interpolation) fails :overflow
+}
+
+fn expect_in_range<V: Value + Ordered>(values: [V], interpolation: Interpolation) {
+  curve = spaced(values)
+  for frame in 0..4 * (values.size - 1) {
+    from = values[frame / 4]
+    to = values[frame / 4 + 1]
+    value = curve.at(frame, interpolation)
+    expect from <= value <= to or to <= value <= from
+  }
+}
+
+test "rounding to a type never leaves the range" (
+  bytes: List<u8>,
+  ints: List<SafeInt>,
+  floats: List<F32>,
+  interpolation: Interpolation,
+) {
+  expect_in_range(bytes, interpolation)
+  expect_in_range(ints, interpolation)
+  expect_in_range(floats.filter(number => number.is_finite()), interpolation)
+}
+
+test "each part of a vector or an array follows the curve that it would have alone" (
+  rows: List<[i8; 4]>,
+  interpolation: Interpolation,
+) {
+  if rows.is_empty() { return }
+  parts = rows.map(row => [F64(row[0]), F64(row[1]), F64(row[2]), F64(row[3])])
+  alone = List.filled_by(4, i => spaced(parts.map(p => p[i])))
+  twos = spaced(parts.map(p => vec2(p[0], p[1])))
+  threes = spaced(parts.map(p => vec3(p[0], p[1], p[2])))
+  fours = spaced(parts.map(p => vec4(p[0], p[1], p[2], p[3])))
+  nested = spaced(parts.map(p => [vec2(p[0], p[1]), vec2(p[2], p[3])]))
+  for frame in -2..4 * rows.size {
+    p = alone.map(curve => curve.at(frame, interpolation))
+    expect twos.at(frame, interpolation) == vec2(p[0], p[1])
+    expect threes.at(frame, interpolation) == vec3(p[0], p[1], p[2])
+    expect fours.at(frame, interpolation) == vec4(p[0], p[1], p[2], p[3])
+    expect nested.at(frame, interpolation) == [vec2(p[0], p[1]), vec2(p[2], p[3])]
+  }
+}
+
+test "every component of a key has to be finite" {
+  var parts = [F32(0.0); 3]
+  parts[each(0..3)] = F32.nan()
+  expect spaced([parts]) fails :invalid_value
+  expect spaced([vec3(parts[0], parts[1], parts[2])]) fails :invalid_value
+}
+
+test "text and flags keep a key's value until the next" {
+  interpolation = each(Interpolation.step, Interpolation.linear)
+  shots = spaced<Text>(["wide", "close"])
+  expect [-1, 3, 4, 9].map(frame => shots.at(frame, interpolation))
+    == ["wide", "wide", "close", "close"]
+  expect spaced([[true, false], [false, true]]).at(3, interpolation) == [true, false]
+}
