@@ -63,13 +63,19 @@ ReadError is Shown {
 }
 
 pub type Table<P: Position, V: Value> {
-  // In order of position, with no two at the same one.
   pub readonly keys: List<Keyframe<P, V>>,
   pub before: Extrapolation,
   pub after: Extrapolation,
 }
+  // The keys are in order of position, with no two at the same one.
+  claim every i in 0..@keys.size {
+    every j in 0..i { @keys[j].position < @keys[i].position }
+  }
+  claim all_valid(@keys)
 
 pub fn Table.new(before: Extrapolation = :refuse, after: Extrapolation = :refuse) -> Table<P, V> {
+  claim result.keys.is_empty() and result.before == before and result.after == after
+
   Table { keys: [], before, after }
 }
 
@@ -79,11 +85,21 @@ pub fn Table.of(
   before: Extrapolation = :refuse,
   after: Extrapolation = :refuse,
 ) -> Table<P, V> fails KeyError {
+  claim succeeds == (all_valid(old keys) and all_distinct(old keys))
+  claim if succeeds {
+    is_permutation(result.keys, old keys) and result.before == before and result.after == after
+  }
+
   // This comes before the sort, which a NaN would confuse.
-  for key in keys { check_key(key.position, key.value) }
+  for done, key in keys {
+    invariant all_valid(keys[..done])
+
+    check_key(key.position, key.value)
+  }
 
   var ordered = take keys
   ordered.sort_with((a, b) => a.position < b.position)
+  prove all_valid(ordered)
   for i in 1..ordered.size {
     if not (ordered[i - 1].position < ordered[i].position) { fail :duplicate_position }
   }
@@ -94,6 +110,13 @@ pub fn Table.of(
 // Adds a key at a position that has none. The keys after it have to move along, so use `Table.of`
 // for a large number that are out of order.
 pub fn Table.add(edit self, take position: P, take value: V) fails KeyError {
+  claim succeeds == (is_valid_key(old position, old value) and not (old self).has_key(old position))
+  claim if succeeds {
+    is_permutation(@keys, old @keys + [Keyframe { position: old position, value: old value }])
+  } else {
+    identical(self, old self)
+  }
+
   check_key(position, value)
   index = @count_before(position)
   if @is_key_at(index, position) { fail :duplicate_position }
@@ -102,6 +125,18 @@ pub fn Table.add(edit self, take position: P, take value: V) fails KeyError {
 
 // Adds a key, or replaces the value of the one that's already at this position.
 pub fn Table.set(edit self, take position: P, take value: V) fails KeyError {
+  claim succeeds == is_valid_key(old position, old value)
+  claim if succeeds {
+    any key in @keys {
+      key.position == old position and identical(key.value, old value)
+    }
+  } else {
+    identical(self, old self)
+  }
+
+  claim keeps_others(old @keys, @keys, old position)
+    and keeps_others(@keys, old @keys, old position)
+
   check_key(position, value)
   index = @count_before(position)
   if @is_key_at(index, position) {
@@ -113,6 +148,10 @@ pub fn Table.set(edit self, take position: P, take value: V) fails KeyError {
 
 // Removes the key at a position and returns its value, or returns none if there's no key there.
 pub fn Table.remove(edit self, position: P) -> V? {
+  claim (result is not none) == (old self).has_key(position)
+  claim not @has_key(position)
+  claim keeps_others(old @keys, @keys, position) and keeps_others(@keys, old @keys, position)
+
   index = @count_before(position)
   if not @is_key_at(index, position) { return none }
   @keys.remove(index).value
@@ -262,4 +301,35 @@ fn Table.count_before(self, position: P) -> Int {
 
 fn Table.is_key_at(self, index: Int, position: P) -> Bool {
   index < @keys.size and @keys[index].position == position
+}
+
+// The claims above are written in terms of these definitions, which are never compiled.
+
+spec fn is_valid_key<P: Position, V: Value>(position: P, value: V) -> Bool {
+  positions.can_have_key(position) and values.all_finite(value)
+}
+
+spec fn all_valid<P: Position, V: Value>(keys: [Keyframe<P, V>]) -> Bool {
+  keys.all(key => is_valid_key(key.position, key.value))
+}
+
+spec fn all_distinct<P: Position, V: Value>(keys: [Keyframe<P, V>]) -> Bool {
+  every i in 0..keys.size {
+    every j in 0..i { keys[j].position != keys[i].position }
+  }
+}
+
+spec fn Table.has_key(self, position: P) -> Bool {
+  any key in @keys { key.position == position }
+}
+
+// Every key of one list is in the other, unless it's at the position that was edited.
+spec fn keeps_others<P: Position, V: Value>(
+  from: [Keyframe<P, V>],
+  to: [Keyframe<P, V>],
+  edited: P,
+) -> Bool {
+  every key in from {
+    key.position == edited or any other in to { identical(other, key) }
+  }
 }

@@ -142,7 +142,13 @@ pub fn blend_components<V: Value>(from: V, to: V, fraction: F64) -> V fails Over
   value
 }
 
+pub spec fn all_finite<V: Value>(value: V) -> Bool {
+  every index in 0..V.component_count { value.component(index).is_finite() }
+}
+
 pub fn is_finite<V: Value>(value: V) -> Bool {
+  claim result == all_finite(value)
+
   for index in 0..V.component_count {
     if not value.component(index).is_finite() { return false }
   }
