@@ -159,6 +159,30 @@ pub fn Table.remove(edit self, position: P) -> V? {
 
 // Reads the curve at any position, in O(log n) time.
 pub fn Table.at(self, position: P, interpolation: Interpolation) -> V fails ReadError {
+  claim every key in @keys {
+    if key.position == position { succeeds and identical(result, key.value) }
+  }
+
+  claim every i in 1..@keys.size {
+    if @keys[i - 1].position < position < @keys[i].position {
+      (if succeeds {
+        values.is_between(result, @keys[i - 1].value, @keys[i].value)
+      }) and (if interpolation == :step { succeeds and identical(result, @keys[i - 1].value) })
+    }
+  }
+
+  claim if @keys.first() is some(first) and position < first.position {
+    (if @before == :refuse { fails :before_start })
+      and (if @before == :hold { succeeds and identical(result, first.value) })
+  }
+
+  claim if @keys.last() is some(last) and position > last.position {
+    (if @after == :refuse { fails :after_end })
+      and (if @after == :hold { succeeds and identical(result, last.value) })
+  }
+
+  claim if succeeds { values.all_finite(result) }
+
   if @keys.is_empty() { fail :empty }
   if position != position { fail :invalid_position }
 

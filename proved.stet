@@ -1,6 +1,6 @@
 // This file is only here for its proofs, and the package's users can't import it.
-import vectors { Vec3 }
-import ./keyframes { Keyframe, Position, Table, Value }
+import vectors { Vec2, Vec3, Vec4 }
+import ./keyframes { Interpolation, Keyframe, Position, Table, Value }
 
 // Two tables that hold the same keys, in any order, are the same in every bit. A read depends on
 // nothing else, so they give the same curve.
@@ -35,13 +35,52 @@ fn order_is_forgotten<P: Position, V: Value>(
 }
 
 // A generic function's claims are proved for the types that it's called with.
-fn edit_in_every_way<P: Position, V: Value>(position: P, value: V) {
+fn use_in_every_way<P: Position, V: Value>(position: P, value: V) {
   var curve = Table<P, V>.new()
   curve.add(position, value)
   curve.set(position, value)
+  _ = curve.at(position, :cubic)
   _ = curve.remove(position)
   _ = order_is_forgotten(curve.keys, curve.keys)
 }
 
-pub fn with_numbers(position: F64, value: F64) { edit_in_every_way(position, value) }
-pub fn with_vectors(position: Int, value: Vec3<F64>) { edit_in_every_way(position, value) }
+// Between them, these have each kind of position and value that the package supports, apart from
+// SafeInt. The prover can't show that a large integer survives a trip through F64.
+pub fn use_standard_types(time: Duration, moment: Moment) {
+  use_in_every_way(0.0, 0.0)
+  use_in_every_way(F32(0.0), F32(0.0))
+  use_in_every_way(time, u8(0))
+  use_in_every_way(moment, 0.0)
+  use_in_every_way(0, Vec2<F32>.zero())
+  use_in_every_way(0.0, Vec3<F64>.zero())
+  use_in_every_way(0, Vec4<F64>.zero())
+  use_in_every_way(0, [0.0; 3])
+  use_in_every_way(0, true)
+  use_in_every_way<Int, Text>(0, "")
+}
+
+// The claims on `Table.at` see a value through its `component` method. This one compares plain
+// numbers, so it would catch a mistake in that too.
+fn read_number<V: Value + Number>(
+  curve: Table<F64, V>,
+  index: Size,
+  position: F64,
+  interpolation: Interpolation,
+) -> V {
+  claim if succeeds and index + 1 < curve.keys.size {
+    from = curve.keys[index]
+    to = curve.keys[index + 1]
+    if from.position < position < to.position {
+      F64(from.value) <= F64(result) <= F64(to.value)
+        or F64(to.value) <= F64(result) <= F64(from.value)
+    }
+  }
+
+  curve.at(position, interpolation)
+}
+
+pub fn read_numbers(position: F64) {
+  _ = read_number(Table<F64, F64>.new(), 0, position, :cubic)
+  _ = read_number(Table<F64, F32>.new(), 0, position, :cubic)
+  _ = read_number(Table<F64, u8>.new(), 0, position, :cubic)
+}

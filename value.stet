@@ -17,13 +17,17 @@ pub trait Value: Copy + Owned {
 
   const component_count: Int = 0
 
-  // Returns a component exactly. The index is from 0 up to, but not including, `component_count`.
+  // Returns a component, without rounding it.
   component(self, index: Int) -> F64 uses nothing {
+    require 0 <= index < Self.component_count
+
     panic("a Value with a component_count has to define component, to read number {index}")
   }
 
   // Changes one component and no other. It may round to the nearest number that the type can hold.
   set_component(edit self, index: Int, number: F64) fails Overflow uses nothing {
+    require 0 <= index < Self.component_count
+
     panic("a Value with a component_count has to define set_component, to set {index} to {number}")
   }
 }
@@ -146,6 +150,15 @@ pub spec fn all_finite<V: Value>(value: V) -> Bool {
   every index in 0..V.component_count { value.component(index).is_finite() }
 }
 
+pub spec fn is_between<V: Value>(value: V, a: V, b: V) -> Bool {
+  every index in 0..V.component_count { is_component_between(value, a, b, index) }
+}
+
+spec fn is_component_between<V: Value>(value: V, a: V, b: V, index: Int) -> Bool {
+  a.component(index) <= value.component(index) <= b.component(index)
+    or b.component(index) <= value.component(index) <= a.component(index)
+}
+
 pub fn is_finite<V: Value>(value: V) -> Bool {
   claim result == all_finite(value)
 
@@ -168,7 +181,13 @@ pub fn set_straight<V: Value>(edit value: V, from: V, to: V, fraction: F64) fail
 // Pulls each component of a value into the range that it has in two others. An infinity or a NaN
 // isn't a rounding error, and so is refused instead.
 pub fn confine<V: Value>(edit value: V, a: V, b: V) fails Overflow {
+  claim if succeeds and all_finite(a) and all_finite(b) { is_between(value, a, b) }
+
   for index in 0..V.component_count {
+    invariant if all_finite(a) and all_finite(b) {
+      every done in 0..index { is_component_between(value, a, b, done) }
+    }
+
     number = value.component(index)
     if not number.is_finite() { fail Overflow {} }
 

@@ -57,6 +57,18 @@ test "rounding to a type never leaves the range" (
   expect_in_range(floats.filter(number => number.is_finite()), interpolation)
 }
 
+test "that holds for the largest whole numbers, where an F64 has no digits to spare" (
+  offsets: List<u8>,
+  interpolation: Interpolation,
+) {
+  sign = each(-1, 1)
+  top = each(1 << 52, 1 << 53)
+  expect_in_range<SafeInt>(
+    offsets.map(offset => SafeInt(sign * (top - Int(offset)))),
+    interpolation,
+  )
+}
+
 test "each part of a vector or an array follows the curve that it would have alone" (
   rows: List<[i8; 4]>,
   interpolation: Interpolation,
