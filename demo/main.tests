@@ -1,0 +1,13 @@
+import system { FakeLog, FakeStdout }
+
+test "the thermistor refuses to guess, and the camera waits and then drifts on" {
+  var stdout = FakeStdout.new()
+  code = with Console = edit stdout, Log = FakeLog.new() { main() }
+  expect code == 0
+
+  output = stdout.out.utf8_lossy()
+  expect output.contains("3600 ohms: 50.0 C\n")
+  expect output.contains("40000 ohms: the position is after the last key\n")
+  expect output.contains("0s: at 0.00, 2.00, 0.00, zoom 1.00\n")
+  expect output.contains("7s: at 12.00, 1.00, 5.00, zoom 2.00\n")
+}
