@@ -14,3 +14,17 @@
 5. A lookup takes logarithmic time.
 6. No NaN or infinity gets into a table, or comes out of one.
 7. A key is never lost or overwritten by accident, and a refused edit changes nothing.
+
+## Other rules
+- 0.0 and -0.0 are the same position. `set` keeps the position that was there, and changes only the
+  value.
+- A key's position is valid if its distance to itself is 0, so a logarithmic scale refuses 0.
+- A distance between keys is checked when a read needs it, and not when a key is added. Otherwise,
+  whether a key was accepted could depend on the order of adding.
+- An infinite position can be read. An end holds or refuses it as usual, and a slope can't be
+  extended that far, which fails with `:invalid_distance`.
+- Extending by more widths of the end segment than an F64 can count fails with `:overflow`, even if
+  the segment is flat.
+- Whole numbers round a half away from zero.
+- Where two neighbouring segments differ in width or height by a factor that an F64 can't hold, the
+  cubic's slope between them may be inexact. It still stays in range.
