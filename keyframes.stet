@@ -2,14 +2,12 @@
 
 pub module
 
+part position, value
+
+import type_parts { Array }
+import vectors { Vec2, Vec3, Vec4 }
 import ./cubic
 import ./numbers
-import ./position as positions
-import ./value as values
-
-pub trait Position = positions.Position
-pub trait Value = values.Value
-pub type Overflow = values.Overflow
 
 pub data Keyframe<P: Position, V: Value> { position: P, value: V }
 
@@ -165,9 +163,8 @@ pub fn Table.at(self, position: P, interpolation: Interpolation) -> V fails Read
 
   claim every i in 1..@keys.size {
     if @keys[i - 1].position < position < @keys[i].position {
-      (if succeeds {
-        values.is_between(result, @keys[i - 1].value, @keys[i].value)
-      }) and (if interpolation == :step { succeeds and identical(result, @keys[i - 1].value) })
+      (if succeeds { is_between(result, @keys[i - 1].value, @keys[i].value) })
+        and (if interpolation == :step { succeeds and identical(result, @keys[i - 1].value) })
     }
   }
 
@@ -181,7 +178,7 @@ pub fn Table.at(self, position: P, interpolation: Interpolation) -> V fails Read
       and (if @after == :hold { succeeds and identical(result, last.value) })
   }
 
-  claim if succeeds { values.all_finite(result) }
+  claim if succeeds { all_finite(result) }
 
   if @keys.is_empty() { fail :empty }
   if position != position { fail :invalid_position }
@@ -198,16 +195,6 @@ pub fn Table.at(self, position: P, interpolation: Interpolation) -> V fails Read
   }) catch Overflow(_) {
     fail :overflow
   }
-}
-
-// The number that's a fraction of the way from one finite number to another, for writing a `blend`.
-// It stays in their range for a fraction from 0 to 1, and continues the line for any other.
-pub fn lerp(from: F64, to: F64, fraction: F64) -> F64 { numbers.lerp(from, to, fraction) }
-
-// A ready-made `blend`, which moves each component in a straight line, and takes the rest of the
-// value from `from`.
-pub fn blend_components<V: Value>(from: V, to: V, fraction: F64) -> V fails Overflow {
-  values.blend_components(from, to, fraction)
 }
 
 fn Table.before_start(self, position: P, interpolation: Interpolation) -> V {
@@ -248,8 +235,8 @@ fn extended<V: Value>(end: V, inner: V, widths: F64, interpolation: Interpolatio
   var value = end.blend(inner, -widths)
 
   // A cubic's slope at an end points straight at the next key, even if the blend isn't straight.
-  if interpolation == :cubic { values.set_straight(edit value, end, inner, -widths) }
-  if not values.is_finite(value) { fail Overflow {} }
+  if interpolation == :cubic { set_straight(edit value, end, inner, -widths) }
+  if not has_finite_components(value) { fail Overflow {} }
   value
 }
 
@@ -264,7 +251,7 @@ fn Table.between(self, index: Int, position: P, interpolation: Interpolation) ->
   fraction = min(ratio(from.position, position, from.position, to.position), 1.0)
   var value = from.value.blend(to.value, fraction)
   if interpolation == :cubic { @set_cubic_components(edit value, index, fraction) }
-  values.confine(edit value, from.value, to.value)
+  confine(edit value, from.value, to.value)
   value
 }
 
@@ -310,12 +297,12 @@ fn check_components<V: Value>(interpolation: Interpolation) {
 }
 
 fn ratio<P: Position>(start: P, end: P, unit_start: P, unit_end: P) -> F64 {
-  positions.distance_ratio(start, end, unit_start, unit_end) else fail ReadError.invalid_distance
+  distance_ratio(start, end, unit_start, unit_end) else fail ReadError.invalid_distance
 }
 
 fn check_key<P: Position, V: Value>(position: P, value: V) fails KeyError {
-  if not positions.can_have_key(position) { fail :invalid_position }
-  if not values.is_finite(value) { fail :invalid_value }
+  if not can_have_key(position) { fail :invalid_position }
+  if not has_finite_components(value) { fail :invalid_value }
 }
 
 // How many keys come before a position, which is the index that a key there has or would have.
@@ -330,7 +317,7 @@ fn Table.is_key_at(self, index: Int, position: P) -> Bool {
 // The claims above are written in terms of these definitions, which are never compiled.
 
 spec fn is_valid_key<P: Position, V: Value>(position: P, value: V) -> Bool {
-  positions.can_have_key(position) and values.all_finite(value)
+  can_have_key(position) and all_finite(value)
 }
 
 spec fn all_valid<P: Position, V: Value>(keys: [Keyframe<P, V>]) -> Bool {

@@ -1,5 +1,7 @@
 // What a table needs of its positions, and the types that can be positions as they are.
 
+part of keyframes
+
 // A place along a curve, such as a time, a frame number or a sensor's reading. Keys are kept in the
 // order of the type's `<`.
 pub trait Position: Ordered + Copy + Owned {
@@ -36,13 +38,13 @@ Moment is Position {
 
 // A key needs a position that can be ordered and measured from. That rules out NaN and the
 // infinities, and whatever a type's own measure doesn't cover, such as 0 on a logarithmic scale.
-pub fn can_have_key<P: Position>(position: P) -> Bool {
+fn can_have_key<P: Position>(position: P) -> Bool {
   position == position and position.distance_to(position) == 0.0
 }
 
 // Divides the distance from `start` to `end` by that from `unit_start` to `unit_end`. It returns
 // none if either is negative or can't be measured, or if the second is 0.
-pub fn distance_ratio<P: Position>(start: P, end: P, unit_start: P, unit_end: P) -> F64? {
+fn distance_ratio<P: Position>(start: P, end: P, unit_start: P, unit_end: P) -> F64? {
   length = start.distance_to(end)
   unit = unit_start.distance_to(unit_end)
   if not (length >= 0.0 and unit > 0.0) { return none }

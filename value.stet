@@ -1,8 +1,6 @@
 // What a table needs of its values, and the types that can be values as they are.
 
-import type_parts { Array }
-import vectors { Vec2, Vec3, Vec4 }
-import ./numbers
+part of keyframes
 
 // A result is too large for its type.
 pub data Overflow {}
@@ -140,17 +138,23 @@ Vec4<T: Float + Value> is Value {
   }
 }
 
+// The number that's a fraction of the way from one finite number to another, for writing a `blend`.
+// It stays in their range for a fraction from 0 to 1, and continues the line for any other.
+pub fn lerp(from: F64, to: F64, fraction: F64) -> F64 { numbers.lerp(from, to, fraction) }
+
+// A ready-made `blend`, which moves each component in a straight line, and takes the rest of the
+// value from `from`.
 pub fn blend_components<V: Value>(from: V, to: V, fraction: F64) -> V fails Overflow {
   var value = copy from
   set_straight(edit value, from, to, fraction)
   value
 }
 
-pub spec fn all_finite<V: Value>(value: V) -> Bool {
+spec fn all_finite<V: Value>(value: V) -> Bool {
   every index in 0..V.component_count { value.component(index).is_finite() }
 }
 
-pub spec fn is_between<V: Value>(value: V, a: V, b: V) -> Bool {
+spec fn is_between<V: Value>(value: V, a: V, b: V) -> Bool {
   every index in 0..V.component_count { is_component_between(value, a, b, index) }
 }
 
@@ -159,7 +163,7 @@ spec fn is_component_between<V: Value>(value: V, a: V, b: V, index: Int) -> Bool
     or b.component(index) <= value.component(index) <= a.component(index)
 }
 
-pub fn is_finite<V: Value>(value: V) -> Bool {
+fn has_finite_components<V: Value>(value: V) -> Bool {
   claim result == all_finite(value)
 
   for index in 0..V.component_count {
@@ -170,7 +174,7 @@ pub fn is_finite<V: Value>(value: V) -> Bool {
 }
 
 // Sets each component of a value to a fraction of the way along the line between two others.
-pub fn set_straight<V: Value>(edit value: V, from: V, to: V, fraction: F64) fails Overflow {
+fn set_straight<V: Value>(edit value: V, from: V, to: V, fraction: F64) fails Overflow {
   for index in 0..V.component_count {
     number = numbers.lerp(from.component(index), to.component(index), fraction)
     if not number.is_finite() { fail Overflow {} }
@@ -180,7 +184,7 @@ pub fn set_straight<V: Value>(edit value: V, from: V, to: V, fraction: F64) fail
 
 // Pulls each component of a value into the range that it has in two others. An infinity or a NaN
 // isn't a rounding error, and so is refused instead.
-pub fn confine<V: Value>(edit value: V, a: V, b: V) fails Overflow {
+fn confine<V: Value>(edit value: V, a: V, b: V) fails Overflow {
   claim if succeeds and all_finite(a) and all_finite(b) { is_between(value, a, b) }
 
   for index in 0..V.component_count {
