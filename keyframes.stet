@@ -198,6 +198,8 @@ pub fn Table.at(self, position: P, interpolation: Interpolation) -> V fails Read
 }
 
 fn Table.before_start(self, position: P, interpolation: Interpolation) -> V {
+  require not @keys.is_empty()
+
   first = @keys[0]
   match @before {
     :refuse => fail ReadError.before_start
@@ -211,6 +213,8 @@ fn Table.before_start(self, position: P, interpolation: Interpolation) -> V {
 }
 
 fn Table.after_end(self, position: P, interpolation: Interpolation) -> V {
+  require not @keys.is_empty()
+
   last = @keys[@keys.size - 1]
   match @after {
     :refuse => fail ReadError.after_end
@@ -242,6 +246,8 @@ fn extended<V: Value>(end: V, inner: V, widths: F64, interpolation: Interpolatio
 
 // The value at a position that's between the key at `index` and the next one.
 fn Table.between(self, index: Int, position: P, interpolation: Interpolation) -> V {
+  require 0 <= index < @keys.size - 1
+
   from = @keys[index]
   to = @keys[index + 1]
   if interpolation == :step { return from.value }
@@ -258,6 +264,8 @@ fn Table.between(self, index: Int, position: P, interpolation: Interpolation) ->
 // Slopes depend only on the four nearest keys, and are worked out for each read. So there's nothing
 // for an edit to keep up to date, and nothing that could remember the order of the edits.
 fn Table.set_cubic_components(self, edit value: V, index: Int, fraction: F64) {
+  require 0 <= index < @keys.size - 1
+
   from = @keys[index]
   to = @keys[index + 1]
   width_before = if index > 0 { @relative_width(index - 1, index) } else { none }
@@ -284,6 +292,8 @@ fn Table.set_cubic_components(self, edit value: V, index: Int, fraction: F64) {
 // The width of the segment that starts at `index`, divided by that of the one that starts at
 // `unit`.
 fn Table.relative_width(self, index: Int, unit: Int) -> F64 {
+  require 0 <= index < @keys.size - 1, 0 <= unit < @keys.size - 1
+
   ratio(
     @keys[index].position,
     @keys[index + 1].position,
@@ -306,11 +316,13 @@ fn check_key<P: Position, V: Value>(position: P, value: V) fails KeyError {
 }
 
 // How many keys come before a position, which is the index that a key there has or would have.
-fn Table.count_before(self, position: P) -> Int {
+fn Table.count_before(self, position: P) -> Size {
+  claim result <= @keys.size
+
   @keys.partition_point(key => key.position < position)
 }
 
-fn Table.is_key_at(self, index: Int, position: P) -> Bool {
+fn Table.is_key_at(self, index: Size, position: P) -> Bool {
   index < @keys.size and @keys[index].position == position
 }
 

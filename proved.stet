@@ -60,6 +60,15 @@ pub fn use_standard_types(time: Duration, moment: Moment) {
   use_in_every_way<Int, Text>(0, "")
 }
 
+// The claims on `Table` share their test of a position with the code. This one spells it out.
+pub fn first_key(position: F64, value: F64) -> Table<F64, F64> {
+  claim succeeds == (position.is_finite() and value.is_finite())
+
+  var curve = Table<F64, F64>.new()
+  curve.add(position, value)
+  curve
+}
+
 // The claims on `Table.at` see a value through its `component` method. This one compares plain
 // numbers, so it would catch a mistake in that too.
 fn read_number<V: Value + Number>(
