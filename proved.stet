@@ -25,7 +25,6 @@ fn order_is_forgotten<P: Position, V: Value>(
   var one_by_one = Table<P, V>.new()
   for done, key in keys {
     invariant is_permutation(one_by_one.keys, keys[..done])
-    invariant one_by_one.before == :refuse and one_by_one.after == :refuse
 
     one_by_one.add(key.position, key.value)
   }
