@@ -213,3 +213,15 @@ test "extending too far fails, and never gives an infinity" {
   expect curve.at(direction * each(1e10, F64.max_value()), interpolation) fails :overflow
   expect curve.at(direction * F64.infinity(), interpolation) fails :invalid_distance
 }
+
+// A lookup that visited every key would need some 10^11 steps here, and run out of time.
+test "a large table can be read between every two of its keys" {
+  set_time_limit(30s)
+  size = 300_000
+  var curve = Table<Int, F64>.new()
+  for i in 0..size { curve.add(2 * i, F64(i)) }
+  for interpolation in Interpolation.all {
+    offset = if interpolation == :step { 0.0 } else { 0.5 }
+    for i in 0..size - 1 { expect curve.at(2 * i + 1, interpolation) == F64(i) + offset }
+  }
+}
