@@ -115,6 +115,8 @@ pub fn Table.add(edit self, take position: P, take value: V) fails KeyError {
     identical(self, old self)
   }
 
+  claim @has_same_ends(old self)
+
   check_key(position, value)
   index = @count_before(position)
   if @is_key_at(index, position) { fail :duplicate_position }
@@ -135,6 +137,11 @@ pub fn Table.set(edit self, take position: P, take value: V) fails KeyError {
   claim keeps_others(old @keys, @keys, old position)
     and keeps_others(@keys, old @keys, old position)
 
+  // Equal positions can still differ, as 0.0 and -0.0 do, and the one that was there first stays.
+  claim every key in old @keys { @has_exact_position(key.position) }
+  claim if succeeds and not (old self).has_key(old position) { @has_exact_position(old position) }
+  claim @has_same_ends(old self)
+
   check_key(position, value)
   index = @count_before(position)
   if @is_key_at(index, position) {
@@ -147,8 +154,13 @@ pub fn Table.set(edit self, take position: P, take value: V) fails KeyError {
 // Removes the key at a position and returns its value, or returns none if there's no key there.
 pub fn Table.remove(edit self, position: P) -> V? {
   claim (result is not none) == (old self).has_key(position)
+  claim every key in old @keys {
+    if key.position == position { result is some(value) and identical(value, key.value) }
+  }
+
   claim not @has_key(position)
   claim keeps_others(old @keys, @keys, position) and keeps_others(@keys, old @keys, position)
+  claim @has_same_ends(old self)
 
   index = @count_before(position)
   if not @is_key_at(index, position) { return none }
@@ -344,6 +356,14 @@ spec fn all_distinct<P: Position, V: Value>(keys: [Keyframe<P, V>]) -> Bool {
 
 spec fn Table.has_key(self, position: P) -> Bool {
   any key in @keys { key.position == position }
+}
+
+spec fn Table.has_exact_position(self, position: P) -> Bool {
+  any key in @keys { identical(key.position, position) }
+}
+
+spec fn Table.has_same_ends(self, other: Table<P, V>) -> Bool {
+  @before == other.before and @after == other.after
 }
 
 // Every key of one list is in the other, unless it's at the position that was edited.

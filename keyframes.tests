@@ -23,6 +23,14 @@ test "only set replaces a key, and 0 and -0 are one position" {
   expect curve.keys == keys_of([(0.0, 2.0)])
 }
 
+test "set keeps the position that was there, bit for bit" {
+  zero = each(0.0, -0.0)
+  var curve = Table<F64, F64>.new()
+  curve.set(zero, 1.0)
+  curve.set(-zero, 2.0)
+  expect curve.keys.map(key => (key.position.bits(), key.value)) == [(zero.bits(), 2.0)]
+}
+
 test "a key that isn't finite is refused, and changes nothing" {
   var curve = Table.of(keys_of([(0.0, 1.0)]))
   bad = each(not_finite)
@@ -40,8 +48,12 @@ test "a key that isn't finite is refused, and changes nothing" {
 type Frame = Int where -3 <= it <= 3
 type Edit = add(Frame, i8) | set(Frame, i8) | remove(Frame)
 
-test "edits agree with a Map" (edits: List<Edit>) {
-  var curve = Table<Int, F64>.new(), model = Map<Int, F64>()
+test "edits agree with a Map, and leave the ends' rules alone" (
+  edits: List<Edit>,
+  before: Extrapolation,
+  after: Extrapolation,
+) {
+  var curve = Table<Int, F64>.new(before, after), model = Map<Int, F64>()
   for step in edits {
     match step {
       :add(frame, value) if model.has(frame) => {
@@ -60,6 +72,7 @@ test "edits agree with a Map" (edits: List<Edit>) {
 
     expect curve.keys.map(key => key.position) == model.keys().sorted()
     expect curve.keys.all(key => model.get(key.position) == key.value)
+    expect curve.before == before and curve.after == after
   }
 }
 
