@@ -13,7 +13,9 @@
 4. Each end follows its own rule, and an end that refuses never gives a value.
 5. A lookup takes logarithmic time.
 6. No NaN or infinity gets into a table, or comes out of one.
-7. A key is never lost or overwritten by accident, and a refused edit changes nothing.
+7. A key is never lost or overwritten by accident, and a refused edit changes nothing. No
+   edit changes an end's rule.
+8. Between keys, a blend gets a fraction from 0 to 1, whatever the positions' measure says.
 
 ## Other rules
 - 0.0 and -0.0 are the same position. `set` keeps the position that was there, and changes only the
@@ -21,6 +23,7 @@
 - A key's position is valid if its distance to itself is 0, so a logarithmic scale refuses 0.
 - A distance between keys is checked when a read needs it, and not when a key is added. Otherwise,
   whether a key was accepted could depend on the order of adding.
+- If a distance is infinite, `half_distance_to` stands in for it, and is checked in the same way.
 - An infinite position can be read. An end holds or refuses it as usual, and a slope can't be
   extended that far, which fails with `:invalid_distance`.
 - Extending by more widths of the end segment than an F64 can count fails with `:overflow`, even if

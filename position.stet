@@ -45,6 +45,8 @@ fn can_have_key<P: Position>(position: P) -> Bool {
 // Divides the distance from `start` to `end` by that from `unit_start` to `unit_end`. It returns
 // none if either is negative or can't be measured, or if the second is 0.
 fn distance_ratio<P: Position>(start: P, end: P, unit_start: P, unit_end: P) -> F64? {
+  claim if result is some(quotient) { quotient >= 0.0 }
+
   length = start.distance_to(end)
   unit = unit_start.distance_to(unit_end)
   if not (length >= 0.0 and unit > 0.0) { return none }
@@ -52,5 +54,6 @@ fn distance_ratio<P: Position>(start: P, end: P, unit_start: P, unit_end: P) -> 
 
   half_length = start.half_distance_to(end)
   half_unit = unit_start.half_distance_to(unit_end)
+  if not (half_length >= 0.0 and half_unit > 0.0) { return none }
   if half_length.is_finite() and half_unit.is_finite() { half_length / half_unit } else { none }
 }

@@ -1,4 +1,7 @@
 // This file is only here for its proofs, and the package's users can't import it.
+
+part proofs/own_types
+
 import vectors { Vec2, Vec3, Vec4 }
 import ./keyframes { Interpolation, Keyframe, Position, Table, Value }
 

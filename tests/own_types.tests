@@ -80,6 +80,53 @@ test "a blend can't take a component out of range, or spoil a key" {
   expect sloppy_curve(each(F64.nan(), F64.infinity())).at(0.5, :linear) fails :overflow
 }
 
+// It has no components for the table to correct, so a read shows the fraction that its blend got.
+data Probe { fraction: F64 = 0.0 }
+
+Probe is Value {
+  fn blend(self, _to: Probe, fraction: F64) -> Probe { Probe { fraction } }
+}
+
+// A place whose distances from earlier places are given, however little sense they make.
+data Surveyed { place: Int, distance: u64, half: u64 }
+Surveyed is Ordered
+
+Surveyed is Position {
+  fn distance_to(self, later: Surveyed) -> F64 {
+    if @place == later.place { 0.0 } else { F64.from_bits(later.distance) }
+  }
+
+  fn half_distance_to(self, later: Surveyed) -> F64 { F64.from_bits(later.half) }
+}
+
+fn surveyed(place: Int, distances: (F64, F64)) -> Surveyed {
+  Surveyed { place, distance: distances.0.bits(), half: distances.1.bits() }
+}
+
+// Each pair is a distance from the first key, and what the measure says is half of it.
+fn fraction_given(covered: (F64, F64), width: (F64, F64)) -> F64 {
+  var curve = Table<Surveyed, Probe>.new()
+  curve.add(surveyed(0, (0.0, 0.0)), Probe {})
+  curve.add(surveyed(2, width), Probe {})
+  curve.at(surveyed(1, covered), :linear).fraction
+}
+
+test "a blend's fraction stops at 1, even if the measure puts a position past the next key" {
+  expect fraction_given((1.0, 0.5), (4.0, 2.0)) == 0.25
+  expect fraction_given((each((4.0).nextafter(5.0), 1e300), 0.0), (4.0, 2.0)) == 1.0
+  expect fraction_given((1e300, 0.0), (1e-300, 0.0)) == 1.0
+  expect fraction_given((F64.infinity(), 1e308), (4.0, 2.0)) == 1.0
+}
+
+test "half of a distance is checked as a whole one is" {
+  far = F64.infinity()
+  bad = each(-1.0, far, F64.nan())
+  expect fraction_given((far, 1.0), (far, 4.0)) == 0.25
+  expect fraction_given((far, bad), (far, 4.0)) fails :invalid_distance
+  expect fraction_given((far, 1.0), (far, bad)) fails :invalid_distance
+  expect fraction_given((far, each(0.0, 1.0)), (far, 0.0)) fails :invalid_distance
+}
+
 test "a cubic needs components, and takes them from the keys and not from the blend" {
   bearings = two_keys(Bearing { degrees: 350.0 }, Bearing { degrees: 30.0 })
   expect bearings.at(0.5, :cubic) fails :no_components
