@@ -1,6 +1,6 @@
 // This file is only here for its proofs, and the package's users can't import it.
 
-part proofs/own_types
+part proofs/own_types, proofs/positions
 
 import vectors { Vec2, Vec3, Vec4 }
 import ./keyframes { Interpolation, Keyframe, Position, Table, Value }
@@ -59,15 +59,6 @@ pub fn use_standard_types(time: Duration, moment: Moment) {
   use_in_every_way(0, [0.0; 3])
   use_in_every_way(0, true)
   use_in_every_way<Int, Text>(0, "")
-}
-
-// The claims on `Table` share their test of a position with the code. This one spells it out.
-pub fn first_key(position: F64, value: F64) -> Table<F64, F64> {
-  claim succeeds == (position.is_finite() and value.is_finite())
-
-  var curve = Table<F64, F64>.new()
-  curve.add(position, value)
-  curve
 }
 
 // The claims on `Table.at` see a value through its `component` method. This one compares plain

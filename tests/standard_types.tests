@@ -19,6 +19,26 @@ fn fraction_at<P: Position>(start: P, place: P, end: P) -> F64 {
 expect fraction_at(1s, 1500ms, 3s) == 0.25
 expect fraction_at(Moment.from_ms(-1), Moment.from_ms(0), Moment.from_ms(3)) == 0.25
 expect fraction_at(-F32.max_value(), F32(0.0), F32.max_value()) == 0.5
+expect fraction_at(0us, 125us, 500us) == 0.25
+
+test "positions are measured to their last digit, however far from zero" (first: u16, second: u16) {
+  covered = Int(first) + 1
+  width = covered + Int(second) + 1
+  expected = F64(covered) / F64(width)
+  start = each(0, -3, 1_800_000_000_000_001, (1 << 58) + 1, -(1 << 58) - 1)
+  expect fraction_at(start, start + covered, start + width) == expected
+
+  time = start * 1us
+  expect fraction_at(time, time + covered * 1us, time + width * 1us) == expected
+
+  moment = Moment.epoch() + time
+  expect fraction_at(moment, moment + covered * 1us, moment + width * 1us) == expected
+}
+
+test "F32 positions can be as close as their type allows" {
+  bits = each(F32(0.0), F32(1.0), F32(1e30)).bits()
+  expect fraction_at(F32.from_bits(bits), F32.from_bits(bits + 1), F32.from_bits(bits + 4)) == 0.25
+}
 
 test "whole numbers are rounded to the nearest" {
   interpolation = each(Interpolation.linear, Interpolation.cubic)
