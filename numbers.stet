@@ -11,3 +11,15 @@ pub fn lerp(from: F64, to: F64, fraction: F64) -> F64 {
 
   if 0.0 <= fraction <= 1.0 { number.clamp(min(from, to), max(from, to)) } else { number }
 }
+
+// The nearest whole number, with a half going away from zero, or none if that isn't a SafeInt. This
+// is what `round` gives, but the prover can't show that `round` leaves a large whole number alone.
+pub fn nearest_whole(number: F64) -> SafeInt? {
+  claim every whole: SafeInt {
+    if number == F64(whole) { result == whole }
+  }
+
+  truncated = try number.to_int(-(1 << 53), 1 << 53)
+  rest = number - F64(truncated)
+  SafeInt.of(truncated + if rest >= 0.5 { 1 } else if rest <= -0.5 { -1 } else { 0 })
+}

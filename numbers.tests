@@ -14,3 +14,18 @@ test "lerp overflows only if its answer does" {
   expect lerp(-largest, -largest / 2.0, 3.0).is_near(largest / 2.0, 1e293)
   expect lerp(0.0, largest, 2.0) == F64.infinity()
 }
+
+fn expect_as_round_does(number: F64) {
+  expect nearest_whole(number) == number.round().to_int(-(1 << 53), 1 << 53)
+}
+
+test "nearest_whole agrees with round" (number: F64, whole: SafeInt, eighths: u8) {
+  expect_as_round_does(number)
+  expect_as_round_does(F64(whole) + F64(eighths) / 8.0)
+}
+
+test "it does on each side of a half, and of the limits" {
+  edge = each(0.0, 0.5, 1.5, 2.5, F64(1 << 52) - 0.5, F64(1 << 53), F64.infinity(), F64.nan())
+  number = each(edge.nextafter(0.0), edge, edge.nextafter(F64.infinity()))
+  expect_as_round_does(each(number, -number))
+}

@@ -46,13 +46,13 @@ fn use_in_every_way<P: Position, V: Value>(position: P, value: V) {
   _ = order_is_forgotten(curve.keys, curve.keys)
 }
 
-// Between them, these have each kind of position and value that the package supports, apart from
-// SafeInt. The prover can't show that a large integer survives a trip through F64.
+// Between them, these have each kind of position and value that the package supports.
 pub fn use_standard_types(time: Duration, moment: Moment) {
   use_in_every_way(0.0, 0.0)
   use_in_every_way(F32(0.0), F32(0.0))
   use_in_every_way(time, u8(0))
   use_in_every_way(moment, 0.0)
+  use_in_every_way<Int, SafeInt>(0, 0)
   use_in_every_way(0, Vec2<F32>.zero())
   use_in_every_way(0.0, Vec3<F64>.zero())
   use_in_every_way(0, Vec4<F64>.zero())
@@ -85,6 +85,31 @@ pub fn read_numbers(position: F64) {
   _ = read_number(Table<F64, F64>.new(), 0, position, :cubic)
   _ = read_number(Table<F64, F32>.new(), 0, position, :cubic)
   _ = read_number(Table<F64, u8>.new(), 0, position, :cubic)
+}
+
+// This compares whole numbers, so it doesn't rely on their being exact as F64s.
+pub fn read_whole_number(
+  curve: Table<Int, SafeInt>,
+  index: Size,
+  frame: Int,
+  interpolation: Interpolation,
+) -> SafeInt {
+  require index + 1 < curve.keys.size
+  require curve.keys[index].position < frame < curve.keys[index + 1].position
+
+  spec from = curve.keys[index].value
+  spec to = curve.keys[index + 1].value
+
+  claim if succeeds { from <= result <= to or to <= result <= from }
+
+  value = curve.at(frame, interpolation)
+  proof same_order_as_floats(from, value, to)
+  proof same_order_as_floats(to, value, from)
+  value
+}
+
+proof fn same_order_as_floats(low: SafeInt, middle: SafeInt, high: SafeInt) {
+  claim if F64(low) <= F64(middle) <= F64(high) { low <= middle <= high }
 }
 
 fn read_safely<V: Value>(curve: Table<F64, V>, position: F64, interpolation: Interpolation) -> V {

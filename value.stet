@@ -60,7 +60,7 @@ SafeInt is Value {
   fn component(self, _index: Int) -> F64 { F64(self) }
 
   fn set_component(edit self, _index: Int, number: F64) {
-    self = number.round().to_int(-(1 << 53), 1 << 53) else fail Overflow {}
+    self = numbers.nearest_whole(number) else fail Overflow {}
   }
 }
 
