@@ -169,26 +169,45 @@ pub fn Table.remove(edit self, position: P) -> V? {
 
 // Reads the curve at any position, in O(log n) time.
 pub fn Table.at(self, position: P, interpolation: Interpolation) -> V fails ReadError {
+  // A record that holds a NaN isn't equal to itself, but its other fields can still put it in
+  // order.
+  spec is_a_place = position == position
+  spec is_flat = interpolation == :step or @keys.size == 1
+
   claim every key in @keys {
     if key.position == position { succeeds and identical(result, key.value) }
   }
 
   claim every i in 1..@keys.size {
-    if @keys[i - 1].position < position < @keys[i].position {
+    if is_a_place and @keys[i - 1].position < position < @keys[i].position {
       (if succeeds { is_between(result, @keys[i - 1].value, @keys[i].value) })
         and (if interpolation == :step { succeeds and identical(result, @keys[i - 1].value) })
     }
   }
 
-  claim if @keys.first() is some(first) and position < first.position {
+  claim if @keys.first() is some(first) and is_a_place and position < first.position {
     (if @before == :refuse { fails :before_start })
-      and (if @before == :hold { succeeds and identical(result, first.value) })
+      and (if @before == :hold or (@before == :extend and is_flat) {
+        succeeds and identical(result, first.value)
+      })
   }
 
-  claim if @keys.last() is some(last) and position > last.position {
+  claim if @keys.last() is some(last) and is_a_place and position > last.position {
     (if @after == :refuse { fails :after_end })
-      and (if @after == :hold { succeeds and identical(result, last.value) })
+      and (if @after == :hold or (@after == :extend and is_flat) {
+        succeeds and identical(result, last.value)
+      })
   }
+
+  // A read is refused for these reasons only when they're true.
+  claim (fails :empty) == @keys.is_empty()
+  claim (fails :invalid_position) == (not @keys.is_empty() and not is_a_place)
+  claim if fails :before_start { @before == :refuse and position < @keys[0].position }
+  claim if fails :after_end {
+    @after == :refuse and position > @keys[@keys.size - 1].position
+  }
+
+  claim if fails :no_components { interpolation == :cubic and V.component_count == 0 }
 
   claim if succeeds { all_finite(result) }
 

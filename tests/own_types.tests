@@ -1,5 +1,5 @@
 // Tables of a user's own types. These tests see only what a user would.
-import keyframes { Keyframe, Position, Table, Value }
+import keyframes { Interpolation, Keyframe, Position, Table, Value }
 
 fn two_keys<V: Value>(take first: V, take second: V) -> Table<F64, V> {
   Table.of([Keyframe { position: 0.0, value: first }, Keyframe { position: 1.0, value: second }])
@@ -18,6 +18,28 @@ test "positions are measured in their own way" {
   gain.add(1600.0, -12.0)
   expect gain.at(400.0, :linear).is_near(-6.0, 1e-12)
   expect gain.add(each(Hertz(0.0), Hertz(-1.0)), 0.0) fails :invalid_position
+}
+
+// These are in order of their shot first, even if their seconds are NaN.
+data Timecode { shot: i16, seconds: F64 }
+Timecode is Ordered
+
+Timecode is Position {
+  fn distance_to(self, later: Timecode) -> F64 {
+    (F64(later.shot) - F64(@shot)) * 60.0 + (later.seconds - @seconds)
+  }
+}
+
+test "a position with a NaN in it is refused, even where its other parts give it a place" {
+  var curve = Table<Timecode, F64>.new(before: :hold, after: :hold)
+  curve.add(Timecode { shot: 1, seconds: 0.0 }, 0.0)
+  curve.add(Timecode { shot: 3, seconds: 0.0 }, 8.0)
+  expect curve.at(Timecode { shot: 1, seconds: 30.0 }, :linear) == 2.0
+
+  broken = Timecode { shot: each(0, 1, 2, 4), seconds: F64.nan() }
+  expect curve.at(broken, each(Interpolation.all)) fails :invalid_position
+  expect curve.set(broken, 1.0) fails :invalid_position
+  expect curve.remove(broken) is none
 }
 
 // It reports whatever distance it holds, which is kept as bits so that a NaN can be compared.
