@@ -3,6 +3,7 @@
 part proofs/own_types, proofs/positions
 
 import vectors { Vec2, Vec3, Vec4 }
+import ./demo/camera { Camera }
 import ./keyframes { Interpolation, Keyframe, Position, Table, Value }
 
 // Two tables that hold the same keys, in any order, are the same in every bit. A read depends on
@@ -94,8 +95,7 @@ pub fn read_whole_number(
   frame: Int,
   interpolation: Interpolation,
 ) -> SafeInt {
-  require index + 1 < curve.keys.size
-  require curve.keys[index].position < frame < curve.keys[index + 1].position
+  proved require is_in_segment(curve, index, frame)
 
   spec from = curve.keys[index].value
   spec to = curve.keys[index + 1].value
@@ -122,3 +122,11 @@ pub fn read_numbers_and_vectors(position: F64) {
   _ = read_safely(Table<F64, F64>.new(), position, :cubic)
   _ = read_safely(Table<F64, Vec3<F64>>.new(), position, :cubic)
 }
+
+// The position is between the key at `index` and the next one.
+spec fn is_in_segment<P: Position, V: Value>(curve: Table<P, V>, index: Size, position: P) -> Bool {
+  index + 1 < curve.keys.size
+    and curve.keys[index].position < position < curve.keys[index + 1].position
+}
+
+spec fn in_range(number: F64, a: F64, b: F64) -> Bool { a <= number <= b or b <= number <= a }

@@ -1,28 +1,7 @@
 // Reads a thermistor's calibration curve, and then plays a camera move.
-import keyframes { Keyframe, Table, Value }
-import vectors { Vec3, vec3 }
-
-// A value of our own. Its place and its zoom are four numeric components.
-data Camera { place: Vec3<F64>, zoom: F64 }
-
-Camera is Value {
-  component_count = 4
-
-  fn blend(self, to: Camera, fraction: F64) -> Camera {
-    keyframes.blend_components(self, to, fraction)
-  }
-
-  fn component(self, index: Int) -> F64 { [@place.x, @place.y, @place.z, @zoom][index] }
-
-  fn set_component(edit self, index: Int, number: F64) {
-    match index {
-      0 => @place.x = number
-      1 => @place.y = number
-      2 => @place.z = number
-      else => @zoom = number
-    }
-  }
-}
+import keyframes { Keyframe, Table }
+import vectors { vec3 }
+import ./camera { Camera }
 
 fn show_calibration() {
   // Both ends refuse unless we say otherwise, since nobody has measured what's beyond them.
@@ -51,9 +30,9 @@ fn show_camera_move() {
   shot.add(6s, Camera { place: vec3(11.0, 2.0, 4.0), zoom: 2.0 })
 
   for second in 0..=7 {
-    camera = shot.at(second * 1s, :cubic)
-    place = [camera.place.x, camera.place.y, camera.place.z].map(number => number.to_fixed(2))
-    Console.print("{second}s: at {place.join(", ")}, zoom {camera.zoom.to_fixed(2)}")
+    view = shot.at(second * 1s, :cubic)
+    place = [view.place.x, view.place.y, view.place.z].map(number => number.to_fixed(2))
+    Console.print("{second}s: at {place.join(", ")}, zoom {view.zoom.to_fixed(2)}")
   }
 }
 

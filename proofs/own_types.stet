@@ -26,6 +26,72 @@ Wild is Value {
   fn set_component(edit self, _index: Int, number: F64) { @number = number }
 }
 
+// The README's position and value. One has a measure of its own, and the other has no components.
+pub type Hertz = distinct F64
+
+Hertz is Position {
+  fn distance_to(self, later: Hertz) -> F64 { F64(later).log2() - F64(self).log2() }
+}
+
+pub data Phase { degrees: F64 }
+
+Phase is Value {
+  fn blend(self, to: Phase, fraction: F64) -> Phase {
+    turn = (to.degrees - @degrees + 180.0).floor_mod(360.0) - 180.0
+    Phase { degrees: (@degrees + turn * fraction).floor_mod(360.0) }
+  }
+}
+
+// A position that's ordered by one field and then by another, which can be NaN.
+pub data Timecode { shot: i16, seconds: F64 }
+Timecode is Ordered
+
+Timecode is Position {
+  fn distance_to(self, later: Timecode) -> F64 {
+    (F64(later.shot) - F64(@shot)) * 60.0 + (later.seconds - @seconds)
+  }
+}
+
+// Every claim on `Table` is proved for each of these pairs.
+pub fn use_own_types(
+  time: Duration,
+  view: Camera,
+  pitch: Hertz,
+  phase: Phase,
+  timecode: Timecode,
+  unruly: Unruly,
+  wild: Wild,
+) {
+  use_in_every_way(time, view)
+  use_in_every_way(pitch, phase)
+  use_in_every_way(timecode, 0.0)
+  use_in_every_way(unruly, wild)
+}
+
+// This names the camera's fields, so it would catch a `component` that left one out.
+pub fn read_camera(
+  shot: Table<Duration, Camera>,
+  index: Size,
+  time: Duration,
+  interpolation: Interpolation,
+) -> Camera {
+  proved require is_in_segment(shot, index, time)
+
+  spec from = shot.keys[index].value
+  spec to = shot.keys[index + 1].value
+
+  claim if succeeds {
+    in_range(result.place.x, from.place.x, to.place.x)
+      and in_range(result.place.y, from.place.y, to.place.y)
+      and in_range(result.place.z, from.place.z, to.place.z)
+      and in_range(result.zoom, from.zoom, to.zoom)
+  }
+
+  claim never panics
+
+  shot.at(time, interpolation)
+}
+
 // Whatever the measure says, a blend gets a fraction from 0 to 1 between keys, and beyond an end
 // it gets a finite one that isn't positive.
 pub fn read_by_any_measure(
@@ -40,6 +106,8 @@ pub fn read_by_any_measure(
       fraction <= 0.0 and fraction.is_finite()
     }
   }
+
+  claim never panics
 
   curve.at(position, interpolation)
 }
