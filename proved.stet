@@ -1,6 +1,6 @@
 // This file is only here for its proofs, and the package's users can't import it.
 
-part proofs/own_types, proofs/positions
+part proofs/own_types, proofs/positions, proofs/values
 
 import vectors { Vec2, Vec3, Vec4 }
 import ./demo/camera { Camera }
@@ -60,56 +60,6 @@ pub fn use_standard_types(time: Duration, moment: Moment) {
   use_in_every_way(0, [0.0; 3])
   use_in_every_way(0, true)
   use_in_every_way<Int, Text>(0, "")
-}
-
-// The claims on `Table.at` see a value through its `component` method. This one compares plain
-// numbers, so it would catch a mistake in that too.
-fn read_number<V: Value + Number>(
-  curve: Table<F64, V>,
-  index: Size,
-  position: F64,
-  interpolation: Interpolation,
-) -> V {
-  claim if succeeds and index + 1 < curve.keys.size {
-    from = curve.keys[index]
-    to = curve.keys[index + 1]
-    if from.position < position < to.position {
-      F64(from.value) <= F64(result) <= F64(to.value)
-        or F64(to.value) <= F64(result) <= F64(from.value)
-    }
-  }
-
-  curve.at(position, interpolation)
-}
-
-pub fn read_numbers(position: F64) {
-  _ = read_number(Table<F64, F64>.new(), 0, position, :cubic)
-  _ = read_number(Table<F64, F32>.new(), 0, position, :cubic)
-  _ = read_number(Table<F64, u8>.new(), 0, position, :cubic)
-}
-
-// This compares whole numbers, so it doesn't rely on their being exact as F64s.
-pub fn read_whole_number(
-  curve: Table<Int, SafeInt>,
-  index: Size,
-  frame: Int,
-  interpolation: Interpolation,
-) -> SafeInt {
-  proved require is_in_segment(curve, index, frame)
-
-  spec from = curve.keys[index].value
-  spec to = curve.keys[index + 1].value
-
-  claim if succeeds { from <= result <= to or to <= result <= from }
-
-  value = curve.at(frame, interpolation)
-  proof same_order_as_floats(from, value, to)
-  proof same_order_as_floats(to, value, from)
-  value
-}
-
-proof fn same_order_as_floats(low: SafeInt, middle: SafeInt, high: SafeInt) {
-  claim if F64(low) <= F64(middle) <= F64(high) { low <= middle <= high }
 }
 
 fn read_safely<V: Value>(curve: Table<F64, V>, position: F64, interpolation: Interpolation) -> V {
