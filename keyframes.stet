@@ -211,6 +211,9 @@ pub fn Table.at(self, position: P, interpolation: Interpolation) -> V fails Read
 
   claim if succeeds { all_finite(result) }
 
+  // The count is exact, so that a search which went around `is_before` wouldn't meet it.
+  claim is_before.calls.size == if is_a_place { search_steps(@keys.size) } else { 0 }
+
   if @keys.is_empty() { fail :empty }
   if position != position { fail :invalid_position }
 
@@ -346,12 +349,35 @@ fn check_key<P: Position, V: Value>(position: P, value: V) fails KeyError {
   if not has_finite_components(value) { fail :invalid_value }
 }
 
-// How many keys come before a position, which is the index that a key there has or would have.
+// How many keys come before a position, which is the index that a key there has or would have. The
+// binary search is written out, since a proof can't count the steps of `partition_point`.
 fn Table.count_before(self, position: P) -> Size {
   claim result <= @keys.size
+  claim result == 0 or @keys[result - 1].position < position
+  claim result == @keys.size or not (@keys[result].position < position)
+  claim is_before.calls.size == search_steps(@keys.size)
 
-  @keys.partition_point(key => key.position < position)
+  if @keys.is_empty() { return 0 }
+
+  // The answer is from `start` to `start + size`.
+  var start = 0, size = @keys.size
+  while size > 1 {
+    invariant 0 <= start and 1 <= size and start + size <= @keys.size
+    invariant start == 0 or @keys[start].position < position
+    invariant start + size == @keys.size or not (@keys[start + size].position < position)
+    invariant is_before.calls.size + search_steps(size) == search_steps(@keys.size)
+
+    proof halving_takes_a_step(size)
+    half = size / 2
+    if is_before(@keys[start + half].position, position) { start += half }
+    size -= half
+  }
+
+  if is_before(@keys[start].position, position) { start + 1 } else { start }
 }
+
+// One step of a search. It has a name so that claims can count it.
+fn is_before<P: Position>(a: P, b: P) -> Bool { a < b }
 
 fn Table.is_key_at(self, index: Size, position: P) -> Bool {
   index < @keys.size and @keys[index].position == position
@@ -394,4 +420,15 @@ spec fn keeps_others<P: Position, V: Value>(
   every key in from {
     key.position == edited or any other in to { identical(other, key) }
   }
+}
+
+// One more than the base-2 logarithm of a table's size, rounded up.
+spec fn search_steps(size: Size) -> Int {
+  if size == 0 { 0 } else { (size - 1).bit_width() + 1 }
+}
+
+proof fn halving_takes_a_step(size: Size) {
+  require size > 1
+
+  claim search_steps(size - size / 2) == search_steps(size) - 1
 }

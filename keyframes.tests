@@ -227,6 +227,13 @@ test "extending too far fails, and never gives an infinity" {
   expect curve.at(direction * F64.infinity(), interpolation) fails :invalid_distance
 }
 
+test "the search finds every key and every gap, in a table of each small size" {
+  for size in 0..=33 {
+    curve = Table.of(List.filled_by(size, i => Keyframe { position: 2 * i, value: true }))
+    for frame in -1..2 * size { expect curve.count_before(frame) == (frame + 1) / 2 }
+  }
+}
+
 // A lookup that visited every key would need some 10^11 steps here, and run out of time.
 test "a large table can be read between every two of its keys" {
   set_time_limit(30s)

@@ -112,6 +112,21 @@ pub fn read_by_any_measure(
   curve.at(position, interpolation)
 }
 
+// Apart from its search, a read asks the same small amount of the user's code in a table of any
+// size.
+pub fn read_with_little_work(
+  curve: Table<Unruly, Wild>,
+  position: Unruly,
+  interpolation: Interpolation,
+) -> Wild {
+  claim Unruly.distance_to.calls.size <= 6
+  claim Unruly.half_distance_to.calls.size <= 6
+  claim Wild.blend.calls.size <= 1
+  claim Wild.component.calls.size <= 9
+
+  curve.at(position, interpolation)
+}
+
 spec fn is_inside<P: Position, V: Value>(curve: Table<P, V>, position: P) -> Bool {
   curve.keys.first() is some(first)
     and curve.keys.last() is some(last)
