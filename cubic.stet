@@ -11,6 +11,8 @@ pub const end_slope = 1.0
 // the segment's other end, and `outer` is at the other segment's. `outer_width` is the other
 // segment's width, divided by this one's.
 pub fn slope(outer: F64, near: F64, far: F64, outer_width: F64) -> F64 {
+  claim if outer_width >= 0.0 { 0.0 <= result <= 3.0 }
+
   // Anything but a flat slope would overshoot at a peak, a trough or the edge of a plateau.
   if not (outer < near < far or outer > near > far) { return 0.0 }
 
@@ -26,6 +28,10 @@ pub fn slope(outer: F64, near: F64, far: F64, outer_width: F64) -> F64 {
 
 // How much of its rise a segment has made, at a fraction of its width.
 pub fn progress(fraction: F64, start_slope: F64, finish_slope: F64) -> F64 {
+  claim if 0.0 <= fraction <= 1.0 and 0.0 <= start_slope <= 3.0 and 0.0 <= finish_slope <= 3.0 {
+    0.0 <= result <= 1.0
+  }
+
   rest = 1.0 - fraction
   bend = (start_slope - 1.0) * rest - (finish_slope - 1.0) * fraction
 

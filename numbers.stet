@@ -4,6 +4,10 @@
 // to 1 it never leaves their range, as the plain formula can when it rounds or overflows. Any other
 // fraction continues the line, and gives an infinity if that's too large.
 pub fn lerp(from: F64, to: F64, fraction: F64) -> F64 {
+  claim if from.abs() <= 1e50 and to.abs() <= 1e50 and 0.0 <= fraction <= 1.0 {
+    min(from, to) <= result <= max(from, to)
+  }
+
   var number = from + (to - from) * fraction
   if not number.is_finite() {
     number = 2.0 * (from / 2.0 + (to / 2.0 - from / 2.0) * fraction)

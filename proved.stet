@@ -1,6 +1,6 @@
 // This file is only here for its proofs, and the package's users can't import it.
 
-part proofs/own_types, proofs/positions, proofs/values
+part proofs/own_types, proofs/positions, proofs/success, proofs/values
 
 import vectors { Vec2, Vec3, Vec4 }
 import ./demo/camera { Camera }

@@ -1,0 +1,62 @@
+// The range of a read is only promised if it succeeds, so a table that refused every read would
+// meet that claim. These show that linear reads do succeed, and what they blend.
+
+part of proved
+
+// The prover only follows floats that are well under 1e60. Tests cover larger ones.
+spec fn is_moderate(number: F64) -> Bool { number.abs() <= 1e50 }
+
+spec fn has_moderate_values<P: Position>(curve: Table<P, F64>, index: Size) -> Bool {
+  index + 1 < curve.keys.size
+    and is_moderate(curve.keys[index].value)
+    and is_moderate(curve.keys[index + 1].value)
+}
+
+pub fn read_between_numbers(curve: Table<F64, F64>, index: Size, position: F64) -> F64 {
+  spec start = curve.keys[index].position
+  spec end = curve.keys[index + 1].position
+
+  proved require is_in_segment(curve, index, position), has_moderate_values(curve, index)
+  proved require is_moderate(start), is_moderate(end)
+
+  claim succeeds
+
+  prove start.distance_to(position).is_finite() and start.distance_to(position) >= 0.0
+  prove start.distance_to(end).is_finite() and start.distance_to(end) > 0.0
+  curve.at(position, :linear)
+}
+
+pub fn read_between_durations(curve: Table<Duration, F64>, index: Size, time: Duration) -> F64 {
+  proved require is_in_segment(curve, index, time), has_moderate_values(curve, index)
+
+  claim succeeds
+
+  curve.at(time, :linear)
+}
+
+pub fn read_between_moments(curve: Table<Moment, F64>, index: Size, time: Moment) -> F64 {
+  proved require is_in_segment(curve, index, time), has_moderate_values(curve, index)
+
+  claim succeeds
+
+  curve.at(time, :linear)
+}
+
+// The blend is from the earlier key to the later one, by the share of the time that has passed.
+pub fn blend_between_durations(curve: Table<Duration, Wild>, index: Size, time: Duration) -> Wild {
+  spec earlier = curve.keys[index]
+  spec later = curve.keys[index + 1]
+  spec passed = F64(time.micros() - earlier.position.micros())
+  spec width = F64(later.position.micros() - earlier.position.micros())
+
+  proved require is_in_segment(curve, index, time)
+
+  claim Wild.blend called
+  claim before Wild.blend(from, to, fraction) {
+    identical(from, earlier.value)
+      and identical(to, later.value)
+      and fraction == min(passed / width, 1.0)
+  }
+
+  curve.at(time, :linear)
+}
