@@ -22,7 +22,9 @@
   value.
 - A key's position is valid if its distance to itself is 0, so a logarithmic scale refuses 0.
 - A distance between keys is checked when a read needs it, and not when a key is added. Otherwise,
-  whether a key was accepted could depend on the order of adding.
+  whether a key was accepted could depend on the order of adding. Keys that are 0 apart fail only
+  the reads between them or extended from them, and not a cubic in the next segment.
+- A position that isn't equal to itself, such as a record with a NaN in it, is refused as NaN is.
 - If a distance is infinite, `half_distance_to` stands in for it, and is checked in the same way.
 - An infinite position can be read. An end holds or refuses it as usual, and a slope can't be
   extended that far, which fails with `:invalid_distance`.

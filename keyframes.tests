@@ -103,6 +103,11 @@ test "each end has its own rule" {
   expect curve.at(2.0 + gap, interpolation) == 20.0
 }
 
+test "both ends refuse unless they're given another rule" {
+  curve = each(Table<F64, F64>.new(), Table.of(keys_of([(0.0, 1.0)])))
+  expect curve.before == :refuse and curve.after == :refuse
+}
+
 test "an empty table has no value anywhere, and no table has one at NaN" {
   rule = each(Extrapolation.all)
   interpolation = each(Interpolation.all)
@@ -172,6 +177,12 @@ test "that holds for numbers of any size" (bits: List<(u64, u64)>) {
   for interpolation in Interpolation.all { expect_in_range(curve, interpolation) }
 }
 
+test "it holds where one segment is too much wider and taller than the next to compare them" {
+  tiny = each(1e-300, -1e-300)
+  huge = 1.0 / tiny
+  expect_in_range(table_of_finite([(-huge, -huge), (0.0, 0.0), (tiny, tiny)]), :cubic)
+}
+
 test "a cubic eases into a plateau, and is flat along it" {
   curve = Table.of(keys_of([(0.0, 0.1), (1.0, 0.1), (2.0, 8.1), (3.0, 8.1)]))
   expect places_between(0.0, 1.0).all(place => curve.at(place, :cubic) == 0.1)
@@ -227,6 +238,15 @@ test "extending too far fails, and never gives an infinity" {
   expect curve.at(direction * F64.infinity(), interpolation) fails :invalid_distance
 }
 
+test "extending by more widths than an F64 can count fails, even if nothing would change" {
+  var flags = Table<F64, Bool>.new(before: :extend, after: :extend)
+  flags.add(0.0, true)
+  flags.add(1e-300, true)
+  direction = each(-1.0, 1.0)
+  expect flags.at(direction, :linear)
+  expect flags.at(direction * 1e300, :linear) fails :overflow
+}
+
 test "the search finds every key and every gap, in a table of each small size" {
   for size in 0..=33 {
     curve = Table.of(List.filled_by(size, i => Keyframe { position: 2 * i, value: true }))
@@ -244,4 +264,13 @@ test "a large table can be read between every two of its keys" {
     offset = if interpolation == :step { 0.0 } else { 0.5 }
     for i in 0..size - 1 { expect curve.at(2 * i + 1, interpolation) == F64(i) + offset }
   }
+}
+
+// Moving each key into place would take some 10^11 steps here, and run out of time.
+test "a large table can be made from keys that are out of order" {
+  set_time_limit(30s)
+  size = 500_000
+  keys = List.filled_by(size, i => Keyframe { position: (i * 7919) % size, value: true })
+  curve = Table.of(keys)
+  expect curve.keys.map(key => key.position) == List.filled_by(size, i => i)
 }

@@ -140,6 +140,21 @@ test "a blend's fraction stops at 1, even if the measure puts a position past th
   expect fraction_given((F64.infinity(), 1e308), (4.0, 2.0)) == 1.0
 }
 
+test "a measure that can't tell a position from the key before it gives a fraction of 0" {
+  expect fraction_given((0.0, 0.0), (4.0, 2.0)) == 0.0
+}
+
+test "keys that are 0 apart only fail the reads between them" {
+  var gain = Table<Hertz, F64>.new()
+  for (pitch, value) in [(1.0, 0.0), (1e300, 1.0), (1.000000000000001e300, 2.0)] {
+    gain.add(Hertz(pitch), value)
+  }
+
+  interpolation = each(Interpolation.linear, Interpolation.cubic)
+  expect gain.at(Hertz((1e300).nextafter(2e300)), interpolation) fails :invalid_distance
+  expect 0.0 < gain.at(1e150, interpolation) < 1.0
+}
+
 test "half of a distance is checked as a whole one is" {
   far = F64.infinity()
   bad = each(-1.0, far, F64.nan())
@@ -147,6 +162,14 @@ test "half of a distance is checked as a whole one is" {
   expect fraction_given((far, bad), (far, 4.0)) fails :invalid_distance
   expect fraction_given((far, 1.0), (far, bad)) fails :invalid_distance
   expect fraction_given((far, each(0.0, 1.0)), (far, 0.0)) fails :invalid_distance
+}
+
+test "blend_components takes the rest from its first value, and never gives an infinity" {
+  from = Sloppy { number: 1.0, error: 7.0 }
+  to = Sloppy { number: 5.0, error: 9.0 }
+  expect keyframes.blend_components(from, to, 0.75) == Sloppy { number: 4.0, error: 7.0 }
+  expect keyframes.blend_components(from, to, -1e308) fails keyframes.Overflow {}
+  expect keyframes.blend_components(F32(0.0), F32.max_value(), -2.0) fails keyframes.Overflow {}
 }
 
 test "a cubic needs components, and takes them from the keys and not from the blend" {
