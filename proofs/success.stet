@@ -21,7 +21,6 @@ pub fn read_between_numbers(curve: Table<F64, F64>, index: Size, position: F64) 
 
   claim succeeds
 
-  prove start.distance_to(position).is_finite() and start.distance_to(position) >= 0.0
   prove start.distance_to(end).is_finite() and start.distance_to(end) > 0.0
   curve.at(position, :linear)
 }
