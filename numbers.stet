@@ -1,16 +1,19 @@
 // Arithmetic on single numbers, which works over the whole range of F64.
 
 // The number that's a fraction of the way from one finite number to another. For a fraction from 0
-// to 1 it never leaves their range, as the plain formula can when it rounds or overflows. Any other
-// fraction continues the line, and gives an infinity if that's too large.
+// to 1 it never leaves their range, as the plain formula can when it rounds or overflows, and at 1
+// it's exactly `to`. Any other fraction continues the line, and gives an infinity if that's too
+// large.
 pub fn lerp(from: F64, to: F64, fraction: F64) -> F64 {
   claim if from.abs() <= 1e50 and to.abs() <= 1e50 and 0.0 <= fraction <= 1.0 {
     min(from, to) <= result <= max(from, to)
   }
 
-  var number = from + (to - from) * fraction
+  // From 1 on, it's measured from `to`, whose digits a much larger `from` would swamp.
+  (base, share) = if fraction < 1.0 { (from, fraction) } else { (to, fraction - 1.0) }
+  var number = base + (to - from) * share
   if not number.is_finite() {
-    number = 2.0 * (from / 2.0 + (to / 2.0 - from / 2.0) * fraction)
+    number = 2.0 * (base / 2.0 + (to / 2.0 - from / 2.0) * share)
   }
 
   if 0.0 <= fraction <= 1.0 { number.clamp(min(from, to), max(from, to)) } else { number }

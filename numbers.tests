@@ -6,6 +6,21 @@ test "lerp doesn't round past its end, as the plain formula does" {
   expect lerp(-1e16, 1.5, 1.0) == 1.5
 }
 
+test "lerp arrives exactly, as the plain formula doesn't" {
+  expect lerp(3.0, 0.1, 1.0) == 0.1
+  expect lerp(-1e16, 0.5, 1.0) == 0.5
+}
+
+test "that holds for any two numbers, and it carries on in the same direction" (
+  from: F64,
+  to: F64,
+) {
+  if not (from.is_finite() and to.is_finite()) { return }
+  expect lerp(from, to, 1.0) == to
+  beyond = lerp(from, to, (1.0).nextafter(2.0))
+  expect from <= to <= beyond or from >= to >= beyond
+}
+
 test "lerp overflows only if its answer does" {
   largest = F64.max_value()
   expect lerp(-largest, largest, 0.0) == -largest
