@@ -190,3 +190,27 @@ test "a linear curve is extended by the blend, and a cubic's components by a str
   expect sloppy.at(-2.0, :linear).number == -0.75
   expect sloppy.at(-2.0, :cubic).number == -1.0
 }
+
+// Half a turn is as short one way as the other, and the blend takes it backward from either key.
+test "a half turn carries on the same way past the last key" {
+  var bearings = two_keys(Bearing { degrees: 0.0 }, Bearing { degrees: 180.0 })
+  bearings.after = :extend
+  expect [0.5, 0.75, 1.0, 1.25, 1.5].map(place => bearings.at(place, :linear).degrees)
+    == [270.0, 225.0, 180.0, 135.0, 90.0]
+}
+
+// A dial that only turns forward, so its way back to a key isn't the way that it came.
+data Dial { degrees: F64, label: Text = "" }
+
+Dial is Value {
+  fn blend(self, to: Dial, fraction: F64) -> Dial {
+    turn = (to.degrees - @degrees).floor_mod(360.0)
+    Dial { ..self, degrees: (@degrees + turn * fraction).floor_mod(360.0) }
+  }
+}
+
+test "a dial keeps its speed past the last key" {
+  var dials = two_keys(Dial { degrees: 0.0 }, Dial { degrees: 40.0 })
+  dials.after = :extend
+  expect dials.at(1.25, :linear).degrees == 50.0
+}
