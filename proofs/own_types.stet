@@ -112,6 +112,29 @@ pub fn read_by_any_measure(
   curve.at(position, interpolation)
 }
 
+// A blend needn't retrace its path when its keys are swapped. So to extend a curve, it has to be
+// given the two keys at that end in the same order as it is between them.
+pub fn extend_in_order(
+  curve: Table<Unruly, Wild>,
+  position: Unruly,
+  interpolation: Interpolation,
+) -> Wild {
+  spec keys = curve.keys
+  spec last = keys.size - 1
+
+  proved require keys.size >= 2, interpolation != :step
+
+  claim if succeeds and curve.before == :extend and position < keys[0].position {
+    Wild.blend(keys[0].value, keys[1].value, _) called
+  }
+
+  claim if succeeds and curve.after == :extend and position > keys[last].position {
+    Wild.blend(keys[last - 1].value, keys[last].value, _) called
+  }
+
+  curve.at(position, interpolation)
+}
+
 // Apart from its search, a read asks the same small amount of the user's code in a table of any
 // size.
 pub fn read_with_little_work(

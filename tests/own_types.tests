@@ -214,3 +214,25 @@ test "a dial keeps its speed past the last key" {
   dials.after = :extend
   expect dials.at(1.25, :linear).degrees == 50.0
 }
+
+test "both ends carry on along the blend's own path, and keep the rest of the end key" (
+  start: u16,
+  turn: u16,
+  quarters: i8,
+) {
+  first = Dial { degrees: F64(start % 360), label: "first" }
+  last = Dial { degrees: F64((start % 360 + turn % 360) % 360), label: "last" }
+  place = F64(quarters) / 4.0
+  expected = Dial {
+    degrees: (first.degrees + F64(turn % 360) * place).floor_mod(360.0),
+    label: if place < 1.0 { "first" } else { "last" },
+  }
+
+  var dials = two_keys(first, last), pairs = two_keys([first, last], [last, last])
+  dials.before = :extend
+  dials.after = :extend
+  pairs.before = :extend
+  pairs.after = :extend
+  expect dials.at(place, :linear) == expected
+  expect pairs.at(place, :linear) == [expected, last]
+}
