@@ -10,7 +10,8 @@
 2. Between two neighbouring keys, no number or numeric component leaves their range, even by a
    rounding error.
 3. The same keys give the same curve, in whatever order they were added.
-4. Each end follows its own rule, and an end that refuses never gives a value.
+4. Each end follows its own rule. One that refuses never gives a value, and one that extends carries
+   on along the blend's own path, even if the blend would come back by another.
 5. A lookup takes logarithmic time.
 6. No NaN or infinity gets into a table, or comes out of one.
 7. A key is never lost or overwritten by accident, and a refused edit changes nothing. No

@@ -240,7 +240,7 @@ fn Table.before_start(self, position: P, interpolation: Interpolation) -> V {
     :extend if @has_slope(interpolation) => {
       second = @keys[1]
       widths = ratio(position, first.position, first.position, second.position)
-      extended(first.value, second.value, widths, interpolation)
+      extended(first.value, second.value, -widths, interpolation)
     }
     :hold | :extend => first.value
   }
@@ -255,7 +255,11 @@ fn Table.after_end(self, position: P, interpolation: Interpolation) -> V {
     :extend if @has_slope(interpolation) => {
       previous = @keys[@keys.size - 2]
       widths = ratio(last.position, position, previous.position, last.position)
-      extended(last.value, previous.value, widths, interpolation)
+      beyond = extended(previous.value, last.value, 1.0 + widths, interpolation)
+
+      // A blend takes whatever it can't move, such as a label, from its first value. Going all the
+      // way from the last key leaves those parts as they are there.
+      extended(last.value, beyond, 1.0, interpolation)
     }
     :hold | :extend => last.value
   }
@@ -265,15 +269,15 @@ fn Table.has_slope(self, interpolation: Interpolation) -> Bool {
   interpolation != :step and @keys.size >= 2
 }
 
-// The value beyond an end key, by some number of widths of the segment that joins it to `inner`.
-fn extended<V: Value>(end: V, inner: V, widths: F64, interpolation: Interpolation) -> V {
+// The value at a fraction of the way from one value to another, which may be outside their range.
+fn extended<V: Value>(from: V, to: V, fraction: F64, interpolation: Interpolation) -> V {
   check_components<V>(interpolation)
-  if not widths.is_finite() { fail Overflow {} }
+  if not fraction.is_finite() { fail Overflow {} }
 
-  var value = end.blend(inner, -widths)
+  var value = from.blend(to, fraction)
 
   // A cubic's slope at an end points straight at the next key, even if the blend isn't straight.
-  if interpolation == :cubic { set_straight(edit value, end, inner, -widths) }
+  if interpolation == :cubic { set_straight(edit value, from, to, fraction) }
   if not has_finite_components(value) { fail Overflow {} }
   value
 }

@@ -9,8 +9,8 @@ pub data Overflow {}
 // keys a table keeps each of those in their range, whatever `blend` returns.
 pub trait Value: Copy + Owned {
   // The value that's a fraction of the way from this one to another. Between keys, the fraction
-  // is from 0 to 1. To extend a curve, an end key is blended away from its neighbour, by a negative
-  // fraction.
+  // is from 0 to 1. To extend a curve, it's below 0 before the start, and above 1 after the end.
+  // At 1, whatever the blend can move has to arrive at `to`.
   blend(self, to: Self, fraction: F64) -> Self fails Overflow uses nothing
 
   const component_count: Int = 0

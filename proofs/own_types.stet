@@ -92,8 +92,8 @@ pub fn read_camera(
   shot.at(time, interpolation)
 }
 
-// Whatever the measure says, a blend gets a fraction from 0 to 1 between keys, and beyond an end
-// it gets a finite one that isn't positive.
+// Whatever the measure says, a blend gets a finite fraction. That's at most 0 before the start,
+// from 0 to 1 between keys, and at least 1 after the end.
 pub fn read_by_any_measure(
   curve: Table<Unruly, Wild>,
   position: Unruly,
@@ -102,8 +102,10 @@ pub fn read_by_any_measure(
   claim before Wild.blend(_, _, fraction) {
     if is_inside(curve, position) {
       0.0 <= fraction <= 1.0
-    } else {
+    } else if position < curve.keys[0].position {
       fraction <= 0.0 and fraction.is_finite()
+    } else {
+      fraction >= 1.0 and fraction.is_finite()
     }
   }
 
@@ -144,7 +146,7 @@ pub fn read_with_little_work(
 ) -> Wild {
   claim Unruly.distance_to.calls.size <= 6
   claim Unruly.half_distance_to.calls.size <= 6
-  claim Wild.blend.calls.size <= 1
+  claim Wild.blend.calls.size <= if is_inside(curve, position) { 1 } else { 2 }
   claim Wild.component.calls.size <= 9
 
   curve.at(position, interpolation)

@@ -236,3 +236,26 @@ test "both ends carry on along the blend's own path, and keep the rest of the en
   expect dials.at(place, :linear) == expected
   expect pairs.at(place, :linear) == [expected, last]
 }
+
+// Each key says how to get to the next one.
+type Easing = jump | speed_up
+data Eased { number: F64, easing: Easing }
+
+Eased is Value {
+  fn blend(self, to: Eased, fraction: F64) -> Eased {
+    progress = match @easing {
+      :jump => if fraction < 1.0 { 0.0 } else { 1.0 }
+      :speed_up => fraction * fraction
+    }
+
+    Eased { ..self, number: keyframes.lerp(@number, to.number, progress) }
+  }
+}
+
+test "past the last key, it's still the last segment's easing that counts" {
+  easing = each(Easing.all)
+  (earlier, number) = each((Easing.jump, 4.0), (Easing.speed_up, 9.0))
+  var curve = two_keys(Eased { number: 0.0, easing: earlier }, Eased { number: 4.0, easing })
+  curve.after = :extend
+  expect curve.at(1.5, :linear) == Eased { number, easing }
+}
