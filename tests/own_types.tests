@@ -1,5 +1,6 @@
 // Tables of a user's own types. These tests see only what a user would.
 import keyframes { Interpolation, Keyframe, Position, Table, Value }
+import vectors { vec2 }
 
 fn two_keys<V: Value>(take first: V, take second: V) -> Table<F64, V> {
   Table.of([Keyframe { position: 0.0, value: first }, Keyframe { position: 1.0, value: second }])
@@ -258,4 +259,47 @@ test "past the last key, it's still the last segment's easing that counts" {
   var curve = two_keys(Eased { number: 0.0, easing: earlier }, Eased { number: 4.0, easing })
   curve.after = :extend
   expect curve.at(1.5, :linear) == Eased { number, easing }
+}
+
+// A number with a second part, which can stand in for a float in a vector.
+data Complex { re: F64, im: F64 }
+Complex is vector (re as real)
+
+fn Complex.times(self, other: Complex) -> Complex {
+  Complex { re: @re * other.re - @im * other.im, im: @re * other.im + @im * other.re }
+}
+
+fn Complex.over(self, other: Complex) -> Complex {
+  @times(other.conj()) / other.times(other.conj()).re
+}
+
+fn Complex.conj(self) -> Complex { Complex { re: @re, im: -@im } }
+fn Complex.sqrt(self) -> Complex { panic("a table takes no roots") }
+
+Complex is Value {
+  component_count = 2
+
+  fn blend(self, to: Complex, fraction: F64) -> Complex {
+    keyframes.blend_components(self, to, fraction)
+  }
+
+  fn component(self, index: Int) -> F64 { [@re, @im][index] }
+
+  fn set_component(edit self, index: Int, number: F64) {
+    if index == 0 { @re = number } else { @im = number }
+  }
+}
+
+fn complex(re: F64, im: F64) -> Complex { Complex { re, im } }
+
+test "a vector moves every component of its parts" {
+  zero = complex(0.0, 0.0)
+  curve = two_keys(vec2(zero, zero), vec2(complex(2.0, 4.0), complex(6.0, 8.0)))
+  expect curve.at(0.5, each(Interpolation.linear, Interpolation.cubic))
+    == vec2(complex(1.0, 2.0), complex(3.0, 4.0))
+}
+
+test "every component of a vector's parts has to be finite" {
+  zero = complex(0.0, 0.0)
+  expect two_keys(vec2(zero, zero), vec2(zero, complex(0.0, F64.nan()))) fails :invalid_value
 }
