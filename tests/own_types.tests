@@ -1,6 +1,6 @@
 // Tables of a user's own types. These tests see only what a user would.
 import keyframes { Interpolation, Keyframe, Position, Table, Value }
-import vectors { vec2 }
+import vectors { vec2, vec3, vec4 }
 
 fn two_keys<V: Value>(take first: V, take second: V) -> Table<F64, V> {
   Table.of([Keyframe { position: 0.0, value: first }, Keyframe { position: 1.0, value: second }])
@@ -261,7 +261,8 @@ test "past the last key, it's still the last segment's easing that counts" {
   expect curve.at(1.5, :linear) == Eased { number, easing }
 }
 
-// A number with a second part, which can stand in for a float in a vector.
+// A number with a second part, which can stand in for a float in a vector. Its blend starts slowly,
+// to tell it from a straight line.
 data Complex { re: F64, im: F64 }
 Complex is vector (re as real)
 
@@ -280,7 +281,7 @@ Complex is Value {
   component_count = 2
 
   fn blend(self, to: Complex, fraction: F64) -> Complex {
-    keyframes.blend_components(self, to, fraction)
+    keyframes.blend_components(self, to, fraction * fraction)
   }
 
   fn component(self, index: Int) -> F64 { [@re, @im][index] }
@@ -295,11 +296,36 @@ fn complex(re: F64, im: F64) -> Complex { Complex { re, im } }
 test "a vector moves every component of its parts" {
   zero = complex(0.0, 0.0)
   curve = two_keys(vec2(zero, zero), vec2(complex(2.0, 4.0), complex(6.0, 8.0)))
-  expect curve.at(0.5, each(Interpolation.linear, Interpolation.cubic))
-    == vec2(complex(1.0, 2.0), complex(3.0, 4.0))
+  expect curve.at(0.5, :cubic) == vec2(complex(1.0, 2.0), complex(3.0, 4.0))
+  expect curve.at(0.5, :linear) == vec2(complex(0.5, 1.0), complex(1.5, 2.0))
 }
 
 test "every component of a vector's parts has to be finite" {
   zero = complex(0.0, 0.0)
   expect two_keys(vec2(zero, zero), vec2(zero, complex(0.0, F64.nan()))) fails :invalid_value
+}
+
+fn at_every_fourth_frame<V: Value>(values: [V]) -> Table<Int, V> {
+  keys = List.filled_by(values.size, i => Keyframe { position: 4 * i, value: values[i] })
+  Table.of(keys, before: :extend, after: :extend)
+}
+
+test "a part of any vector or array follows its own curve, whatever its blend and components" (
+  rows: List<[(i8, i8); 4]>,
+  interpolation: Interpolation,
+) {
+  if rows.is_empty() { return }
+  parts = rows.map(row => row.map(((re, im)) => complex(F64(re), F64(im))))
+  alone = List.filled_by(4, i => at_every_fourth_frame(parts.map(p => p[i])))
+  twos = at_every_fourth_frame(parts.map(p => vec2(p[0], p[1])))
+  threes = at_every_fourth_frame(parts.map(p => vec3(p[0], p[1], p[2])))
+  fours = at_every_fourth_frame(parts.map(p => vec4(p[0], p[1], p[2], p[3])))
+  pairs = at_every_fourth_frame(parts.map(p => [p[0], p[1]]))
+  for frame in -2..4 * rows.size {
+    p = alone.map(curve => curve.at(frame, interpolation))
+    expect pairs.at(frame, interpolation) == [p[0], p[1]]
+    expect twos.at(frame, interpolation) == vec2(p[0], p[1])
+    expect threes.at(frame, interpolation) == vec3(p[0], p[1], p[2])
+    expect fours.at(frame, interpolation) == vec4(p[0], p[1], p[2], p[3])
+  }
 }
