@@ -102,39 +102,56 @@ Array<T: Value, n> is Value {
   }
 }
 
+// A vector is treated as an array of its parts is, since a Float of the user's own can have its own
+// blend and any number of components.
 Vec2<T: Float + Value> is Value {
-  component_count = 2
+  component_count = 2 * T.component_count
 
-  fn blend(self, to: Vec2<T>, fraction: F64) -> Vec2<T> { blend_components(self, to, fraction) }
-  fn component(self, index: Int) -> F64 { [@x, @y][index].component(0) }
+  fn blend(self, to: Vec2<T>, fraction: F64) -> Vec2<T> {
+    [x, y] = [@x, @y].blend([to.x, to.y], fraction)
+    Vec2 { x, y }
+  }
+
+  fn component(self, index: Int) -> F64 { [@x, @y].component(index) }
 
   fn set_component(edit self, index: Int, number: F64) {
-    edit part = if index == 0 { @x } else { @y }
-    part.set_component(0, number)
+    axis = index / T.component_count
+    edit part = if axis == 0 { @x } else { @y }
+    part.set_component(index % T.component_count, number)
   }
 }
 
 Vec3<T: Float + Value> is Value {
-  component_count = 3
+  component_count = 3 * T.component_count
 
-  fn blend(self, to: Vec3<T>, fraction: F64) -> Vec3<T> { blend_components(self, to, fraction) }
-  fn component(self, index: Int) -> F64 { [@x, @y, @z][index].component(0) }
+  fn blend(self, to: Vec3<T>, fraction: F64) -> Vec3<T> {
+    [x, y, z] = [@x, @y, @z].blend([to.x, to.y, to.z], fraction)
+    Vec3 { x, y, z }
+  }
+
+  fn component(self, index: Int) -> F64 { [@x, @y, @z].component(index) }
 
   fn set_component(edit self, index: Int, number: F64) {
-    edit part = if index == 0 { @x } else if index == 1 { @y } else { @z }
-    part.set_component(0, number)
+    axis = index / T.component_count
+    edit part = if axis == 0 { @x } else if axis == 1 { @y } else { @z }
+    part.set_component(index % T.component_count, number)
   }
 }
 
 Vec4<T: Float + Value> is Value {
-  component_count = 4
+  component_count = 4 * T.component_count
 
-  fn blend(self, to: Vec4<T>, fraction: F64) -> Vec4<T> { blend_components(self, to, fraction) }
-  fn component(self, index: Int) -> F64 { [@x, @y, @z, @w][index].component(0) }
+  fn blend(self, to: Vec4<T>, fraction: F64) -> Vec4<T> {
+    [x, y, z, w] = [@x, @y, @z, @w].blend([to.x, to.y, to.z, to.w], fraction)
+    Vec4 { x, y, z, w }
+  }
+
+  fn component(self, index: Int) -> F64 { [@x, @y, @z, @w].component(index) }
 
   fn set_component(edit self, index: Int, number: F64) {
-    edit part = if index == 0 { @x } else if index == 1 { @y } else if index == 2 { @z } else { @w }
-    part.set_component(0, number)
+    axis = index / T.component_count
+    edit part = if axis == 0 { @x } else if axis == 1 { @y } else if axis == 2 { @z } else { @w }
+    part.set_component(index % T.component_count, number)
   }
 }
 
