@@ -4,6 +4,14 @@
 - Does "stays within the range of those neighbours" hold even against the user's own blend
   function? We take it that it does. Whatever a value shows as a numeric component is kept in range,
   and a part that has to swing wider, such as a rotation, must not be shown as one.
+- Should a table refuse a NaN in a part of a value that isn't a component, such as the README's
+  Phase? It can't see one, so it's stored and read back. The alternative is a validity check that
+  each value type can supply.
+- Must an exact half always round away from zero? A blend is given a rounded fraction, so a u8 that
+  goes from 0 to 45 in 10 frames reads 31 at frame 7, and not 32. The alternative is to give a blend
+  both distances in place of their ratio.
+- Should a flat end extend to any position, even an infinite one? It fails today, as the rules below
+  say. The alternative is to hold when the two keys' components are equal.
 
 ## Rules that must always hold
 1. Reading at a key's position gives that key's value, bit for bit.
@@ -13,7 +21,7 @@
 4. Each end follows its own rule. One that refuses never gives a value, and one that extends carries
    on along the blend's own path, even if the blend would come back by another.
 5. A lookup takes logarithmic time.
-6. No NaN or infinity gets into a table, or comes out of one.
+6. No NaN or infinity gets into a table, or comes out of one, as a position or a numeric component.
 7. A key is never lost or overwritten by accident, and a refused edit changes nothing. No
    edit changes an end's rule.
 8. Between keys, a blend gets a fraction from 0 to 1, whatever the positions' measure says.
@@ -31,6 +39,9 @@
   extended that far, which fails with `:invalid_distance`.
 - Extending by more widths of the end segment than an F64 can count fails with `:overflow`, even if
   the segment is flat.
-- Whole numbers round a half away from zero.
+- Whole numbers are worked out as F64s, and a half is then rounded away from zero. So a true half can
+  go either way, and near 2^53 an answer can be off in its last digit.
+- A cubic read calls the blend too, for the rest of the value, and fails if that overflows, even
+  where the cubic's own components would fit.
 - Where two neighbouring segments differ in width or height by a factor that an F64 can't hold, the
   cubic's slope between them may be inexact. It still stays in range.
