@@ -13,6 +13,10 @@ pub trait Value: Copy + Owned {
   // At 1, whatever the blend can move has to arrive at `to`.
   blend(self, to: Self, fraction: F64) -> Self fails Overflow uses nothing
 
+  // Whether a table may hold or return this value. It's only asked if the components are finite.
+  // The name is long because a type with an `is_valid` method of its own would clash with that one.
+  is_valid_in_table(self) -> Bool uses nothing { true }
+
   const component_count: Int = 0
 
   // Returns a component, without rounding it.
@@ -93,6 +97,8 @@ Array<T: Value, n> is Value {
     items
   }
 
+  fn is_valid_in_table(self) -> Bool { @all(item => item.is_valid_in_table()) }
+
   fn component(self, index: Int) -> F64 {
     self[index / T.component_count].component(index % T.component_count)
   }
@@ -103,7 +109,7 @@ Array<T: Value, n> is Value {
 }
 
 // A vector is treated as an array of its parts is, since a Float of the user's own can have its own
-// blend and any number of components.
+// blend, its own check and any number of components.
 Vec2<T: Float + Value> is Value {
   component_count = 2 * T.component_count
 
@@ -112,6 +118,7 @@ Vec2<T: Float + Value> is Value {
     Vec2 { x, y }
   }
 
+  fn is_valid_in_table(self) -> Bool { [@x, @y].is_valid_in_table() }
   fn component(self, index: Int) -> F64 { [@x, @y].component(index) }
 
   fn set_component(edit self, index: Int, number: F64) {
@@ -129,6 +136,7 @@ Vec3<T: Float + Value> is Value {
     Vec3 { x, y, z }
   }
 
+  fn is_valid_in_table(self) -> Bool { [@x, @y, @z].is_valid_in_table() }
   fn component(self, index: Int) -> F64 { [@x, @y, @z].component(index) }
 
   fn set_component(edit self, index: Int, number: F64) {
@@ -146,6 +154,7 @@ Vec4<T: Float + Value> is Value {
     Vec4 { x, y, z, w }
   }
 
+  fn is_valid_in_table(self) -> Bool { [@x, @y, @z, @w].is_valid_in_table() }
   fn component(self, index: Int) -> F64 { [@x, @y, @z, @w].component(index) }
 
   fn set_component(edit self, index: Int, number: F64) {
