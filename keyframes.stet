@@ -390,7 +390,7 @@ fn Table.is_key_at(self, index: Size, position: P) -> Bool {
 // The claims above are written in terms of these definitions, which are never compiled.
 
 spec fn is_valid_key<P: Position, V: Value>(position: P, value: V) -> Bool {
-  can_have_key(position) and all_finite(value)
+  can_have_key(position) and is_valid_value(value)
 }
 
 spec fn all_valid<P: Position, V: Value>(keys: [Keyframe<P, V>]) -> Bool {

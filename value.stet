@@ -176,6 +176,10 @@ pub fn blend_components<V: Value>(from: V, to: V, fraction: F64) -> V fails Over
   value
 }
 
+spec fn is_valid_value<V: Value>(value: V) -> Bool {
+  all_finite(value) and value.is_valid_in_table()
+}
+
 spec fn all_finite<V: Value>(value: V) -> Bool {
   every index in 0..V.component_count { value.component(index).is_finite() }
 }

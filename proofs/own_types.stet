@@ -15,13 +15,15 @@ Unruly is Position {
   fn half_distance_to(self, later: Unruly) -> F64 { F64.from_bits(later.half) }
 }
 
-// A value with the worst possible blend, which returns whatever number the key says.
-pub data Wild { number: F64, answer: F64 }
+// A value with the worst possible blend, which returns whatever number the key says. Each key also
+// names a number that its check refuses, so any step of a read can be the one that's invalid.
+pub data Wild { number: F64, answer: F64, banned: F64 }
 
 Wild is Value {
   component_count = 1
 
   fn blend(self, _to: Wild, _fraction: F64) -> Wild { Wild { ..self, number: @answer } }
+  fn is_valid_in_table(self) -> Bool { @number != @banned }
   fn component(self, _index: Int) -> F64 { @number }
   fn set_component(edit self, _index: Int, number: F64) { @number = number }
 }
@@ -40,6 +42,8 @@ Phase is Value {
     turn = (to.degrees - @degrees + 180.0).floor_mod(360.0) - 180.0
     Phase { degrees: (@degrees + turn * fraction).floor_mod(360.0) }
   }
+
+  fn is_valid_in_table(self) -> Bool { @degrees.is_finite() }
 }
 
 // A position that's ordered by one field and then by another, which can be NaN.
@@ -66,6 +70,17 @@ pub fn use_own_types(
   use_in_every_way(pitch, phase)
   use_in_every_way(timecode, 0.0)
   use_in_every_way(unruly, wild)
+}
+
+// This names the angles themselves, so it would catch an array's check that left one out.
+pub fn first_key_of_angles(grid: [[Phase; 2]; 2]) -> Table<Int, [[Phase; 2]; 2]> {
+  claim succeeds == every row in grid {
+    every angle in row { angle.degrees.is_finite() }
+  }
+
+  var curve = Table<Int, [[Phase; 2]; 2]>.new()
+  curve.add(0, grid)
+  curve
 }
 
 // This names the camera's fields, so it would catch a `component` that left one out.
