@@ -4,9 +4,6 @@
 - Does "stays within the range of those neighbours" hold even against the user's own blend
   function? We take it that it does. Whatever a value shows as a numeric component is kept in range,
   and a part that has to swing wider, such as a rotation, must not be shown as one.
-- Should a table refuse a NaN in a part of a value that isn't a component, such as the README's
-  Phase? It can't see one, so it's stored and read back. The alternative is a validity check that
-  each value type can supply.
 - Must an exact half always round away from zero? A blend is given a rounded fraction, so a u8 that
   goes from 0 to 45 in 10 frames reads 31 at frame 7, and not 32. The alternative is to give a blend
   both distances in place of their ratio.
@@ -22,6 +19,7 @@
    on along the blend's own path, even if the blend would come back by another.
 5. A lookup takes logarithmic time.
 6. No NaN or infinity gets into a table, or comes out of one, as a position or a numeric component.
+   No value that its type calls invalid gets in either.
 7. A key is never lost or overwritten by accident, and a refused edit changes nothing. No
    edit changes an end's rule.
 8. Between keys, a blend gets a fraction from 0 to 1, whatever the positions' measure says.

@@ -30,7 +30,7 @@ KeyError is Shown {
   fn text(self) -> LogLine {
     match self {
       :invalid_position => "a key's position must be finite and measurable"
-      :invalid_value => "a key's value must be finite"
+      :invalid_value => "a key's value must be finite and valid"
       :duplicate_position => "two keys can't have the same position"
     }
   }
@@ -350,7 +350,7 @@ fn ratio<P: Position>(start: P, end: P, unit_start: P, unit_end: P) -> F64 {
 
 fn check_key<P: Position, V: Value>(position: P, value: V) fails KeyError {
   if not can_have_key(position) { fail :invalid_position }
-  if not has_finite_components(value) { fail :invalid_value }
+  if not (has_finite_components(value) and value.is_valid_in_table()) { fail :invalid_value }
 }
 
 // How many keys come before a position, which is the index that a key there has or would have. The
