@@ -45,6 +45,7 @@ pub type ReadError =
   | no_components
   | invalid_distance
   | overflow
+  | invalid_value
 
 ReadError is Shown {
   fn text(self) -> LogLine {
@@ -56,6 +57,7 @@ ReadError is Shown {
       :no_components => "cubic interpolation needs values that have numeric components"
       :invalid_distance => "a distance is negative or not finite, or is 0 between two keys"
       :overflow => "the value is too large for its type"
+      :invalid_value => "the blended value isn't valid"
     }
   }
 }
