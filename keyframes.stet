@@ -211,7 +211,7 @@ pub fn Table.at(self, position: P, interpolation: Interpolation) -> V fails Read
 
   claim if fails :no_components { interpolation == :cubic and V.component_count == 0 }
 
-  claim if succeeds { all_finite(result) }
+  claim if succeeds { is_valid_value(result) }
 
   // The count is exact, so that a search which went around `is_before` wouldn't meet it.
   claim is_before.calls.size == if is_a_place { search_steps(@keys.size) } else { 0 }

@@ -64,6 +64,7 @@ pub fn use_standard_types(time: Duration, moment: Moment) {
 
 fn read_safely<V: Value>(curve: Table<F64, V>, position: F64, interpolation: Interpolation) -> V {
   claim never panics
+  claim never fails :invalid_value  // These types have no check.
 
   curve.at(position, interpolation)
 }

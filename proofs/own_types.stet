@@ -152,6 +152,20 @@ pub fn extend_in_order(
   curve.at(position, interpolation)
 }
 
+// The user's code is never given a value that it shouldn't have to handle, and a read is refused as
+// invalid exactly when the check has refused something.
+pub fn read_by_any_check(
+  curve: Table<Unruly, Wild>,
+  position: Unruly,
+  interpolation: Interpolation,
+) -> Wild {
+  claim before Wild.blend(from, to, _) { from.number != from.banned and to.number != to.banned }
+  claim before Wild.is_valid_in_table(value) { value.number.is_finite() }
+  claim (fails :invalid_value) == Wild.is_valid_in_table returned false
+
+  curve.at(position, interpolation)
+}
+
 // Apart from its search, a read asks the same small amount of the user's code in a table of any
 // size.
 pub fn read_with_little_work(
@@ -163,6 +177,7 @@ pub fn read_with_little_work(
   claim Unruly.half_distance_to.calls.size <= 6
   claim Wild.blend.calls.size <= if is_inside(curve, position) { 1 } else { 2 }
   claim Wild.component.calls.size <= 9
+  claim Wild.is_valid_in_table.calls.size <= 2
 
   curve.at(position, interpolation)
 }

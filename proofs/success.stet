@@ -59,3 +59,22 @@ pub fn blend_between_durations(curve: Table<Duration, Wild>, index: Size, time: 
 
   curve.at(time, :linear)
 }
+
+// What's judged is the blend's answer once it's in range. One that isn't finite is an overflow.
+pub fn judge_between_durations(curve: Table<Duration, Wild>, index: Size, time: Duration) -> Wild {
+  spec from = curve.keys[index].value
+  spec to = curve.keys[index + 1].value
+  spec nearest = max(min(from.number, to.number), min(from.answer, max(from.number, to.number)))
+
+  proved require is_in_segment(curve, index, time)
+
+  claim if not from.answer.is_finite() {
+    fails :overflow
+  } else if nearest == from.banned {
+    fails :invalid_value
+  } else {
+    succeeds and result.number == nearest
+  }
+
+  curve.at(time, :linear)
+}
