@@ -19,7 +19,7 @@
    on along the blend's own path, even if the blend would come back by another.
 5. A lookup takes logarithmic time.
 6. No NaN or infinity gets into a table, or comes out of one, as a position or a numeric component.
-   No value that its type calls invalid gets in either.
+   Nor does a value that its type calls invalid, and a blend is never given one.
 7. A key is never lost or overwritten by accident, and a refused edit changes nothing. No
    edit changes an end's rule.
 8. Between keys, a blend gets a fraction from 0 to 1, whatever the positions' measure says.
@@ -41,5 +41,7 @@
   go either way, and near 2^53 an answer can be off in its last digit.
 - A cubic read calls the blend too, for the rest of the value, and fails if that overflows, even
   where the cubic's own components would fit.
+- After the last key, the extended value has to be valid before the second blend gives it the rest of
+  the last key. If it isn't, the read fails with `:invalid_value`, whatever that blend would have done.
 - Where two neighbouring segments differ in width or height by a factor that an F64 can't hold, the
   cubic's slope between them may be inexact. It still stays in range.

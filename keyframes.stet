@@ -281,6 +281,7 @@ fn extended<V: Value>(from: V, to: V, fraction: F64, interpolation: Interpolatio
   // A cubic's slope at an end points straight at the next key, even if the blend isn't straight.
   if interpolation == :cubic { set_straight(edit value, from, to, fraction) }
   if not has_finite_components(value) { fail Overflow {} }
+  check_blended(value)
   value
 }
 
@@ -298,6 +299,7 @@ fn Table.between(self, index: Int, position: P, interpolation: Interpolation) ->
   var value = from.value.blend(to.value, fraction)
   if interpolation == :cubic { @set_cubic_components(edit value, index, fraction) }
   confine(edit value, from.value, to.value)
+  check_blended(value)
   value
 }
 
@@ -344,6 +346,11 @@ fn Table.relative_width(self, index: Int, unit: Int) -> F64 {
 
 fn check_components<V: Value>(interpolation: Interpolation) {
   if interpolation == :cubic and V.component_count == 0 { fail ReadError.no_components }
+}
+
+// This comes last, so that it sees the finished value, and any other failure keeps its own reason.
+fn check_blended<V: Value>(value: V) {
+  if not value.is_valid_in_table() { fail ReadError.invalid_value }
 }
 
 fn ratio<P: Position>(start: P, end: P, unit_start: P, unit_end: P) -> F64 {

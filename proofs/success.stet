@@ -68,13 +68,10 @@ pub fn judge_between_durations(curve: Table<Duration, Wild>, index: Size, time: 
 
   proved require is_in_segment(curve, index, time)
 
-  claim if not from.answer.is_finite() {
-    fails :overflow
-  } else if nearest == from.banned {
-    fails :invalid_value
-  } else {
-    succeeds and result.number == nearest
-  }
+  claim succeeds or fails :overflow or fails :invalid_value
+  claim (fails :overflow) == not from.answer.is_finite()
+  claim if from.answer.is_finite() { (fails :invalid_value) == (nearest == from.banned) }
+  claim if succeeds { result.number == nearest }
 
   curve.at(time, :linear)
 }
