@@ -173,11 +173,13 @@ pub fn read_with_little_work(
   position: Unruly,
   interpolation: Interpolation,
 ) -> Wild {
+  spec is_after_end = curve.keys.last() is some(last) and position > last.position
+
   claim Unruly.distance_to.calls.size <= 6
   claim Unruly.half_distance_to.calls.size <= 6
-  claim Wild.blend.calls.size <= if is_inside(curve, position) { 1 } else { 2 }
+  claim Wild.blend.calls.size <= if is_after_end { 2 } else { 1 }
   claim Wild.component.calls.size <= 9
-  claim Wild.is_valid_in_table.calls.size <= 2
+  claim Wild.is_valid_in_table.calls.size <= if is_after_end { 2 } else { 1 }
 
   curve.at(position, interpolation)
 }

@@ -238,6 +238,32 @@ test "both ends carry on along the blend's own path, and keep the rest of the en
   expect pairs.at(place, :linear) == [expected, last]
 }
 
+// It counts the blends that went into it.
+data Counted { number: F64, blends: Int = 0 }
+
+Counted is Value {
+  component_count = 1
+
+  fn blend(self, to: Counted, fraction: F64) -> Counted {
+    Counted {
+      number: keyframes.lerp(@number, to.number, fraction),
+      blends: @blends + to.blends + 1,
+    }
+  }
+
+  fn component(self, _index: Int) -> F64 { @number }
+  fn set_component(edit self, _index: Int, number: F64) { @number = number }
+}
+
+test "a read before the first key takes one blend, as a read between keys does" {
+  var curve = Table<F64, Counted>.new(before: :extend)
+  curve.add(0.0, Counted { number: 0.0 })
+  curve.add(10.0, Counted { number: 5.0 })
+  interpolation = each(Interpolation.linear, Interpolation.cubic)
+  expect curve.at(-10.0, interpolation) == Counted { number: -5.0, blends: 1 }
+  expect curve.at(5.0, interpolation) == Counted { number: 2.5, blends: 1 }
+}
+
 // Each key says how to get to the next one.
 type Easing = jump | speed_up
 data Eased { number: F64, easing: Easing }
