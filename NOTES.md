@@ -1,19 +1,12 @@
 # Notes
 
 ## Open questions
-- Does "stays within the range of those neighbours" hold even against the user's own blend
-  function? We take it that it does. Whatever a value shows as a numeric component is kept in range,
-  and a part that has to swing wider, such as a rotation, must not be shown as one.
-- Must an exact half always round away from zero? A blend is given a rounded fraction, so a u8 that
-  goes from 0 to 45 in 10 frames reads 31 at frame 7, and not 32. The alternative is to give a blend
-  both distances in place of their ratio.
-- Should a flat end extend to any position, even an infinite one? It fails today, as the rules below
-  say. The alternative is to hold when the two keys' components are equal.
+None.
 
 ## Rules that must always hold
 1. Reading at a key's position gives that key's value, bit for bit.
 2. Between two neighbouring keys, no number or numeric component leaves their range, even by a
-   rounding error.
+   rounding error, and whatever the user's blend returns.
 3. The same keys give the same curve, in whatever order they were added.
 4. Each end follows its own rule. One that refuses never gives a value, and one that extends carries
    on along the blend's own path, even if the blend would come back by another.
@@ -33,15 +26,14 @@
   the reads between them or extended from them, and not a cubic in the next segment.
 - A position that isn't equal to itself, such as a record with a NaN in it, is refused as NaN is.
 - If a distance is infinite, `half_distance_to` stands in for it, and is checked in the same way.
-- An infinite position can be read. An end holds or refuses it as usual, and a slope can't be
-  extended that far, which fails with `:invalid_distance`.
-- Extending by more widths of the end segment than an F64 can count fails with `:overflow`, even if
-  the segment is flat.
-- Whole numbers are worked out as F64s, and a half is then rounded away from zero. So a true half can
-  go either way, and near 2^53 an answer can be off in its last digit.
+- An infinite position can be read, and an end holds or refuses it as usual.
+- Even a flat end can't be extended to infinity, which fails with `:invalid_distance`, or by more
+  than 1e308 widths of its segment, which fails with `:overflow`.
+- Whole numbers are worked out as F64s. So an exact half may round either way, and near 2^53 an
+  answer can be off in its last digit.
 - A cubic read calls the blend too, for the rest of the value, and fails if that overflows, even
   where the cubic's own components would fit.
 - After the last key, the extended value has to be valid before the second blend gives it the rest of
-  the last key. If it isn't, the read fails with `:invalid_value`, whatever that blend would have done.
+  the last key. If it isn't, the read fails with `:invalid_value`, whatever that blend would do.
 - Where two neighbouring segments differ in width or height by a factor that an F64 can't hold, the
   cubic's slope between them may be inexact. It still stays in range.

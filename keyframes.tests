@@ -245,6 +245,7 @@ test "extending by more widths than an F64 can count fails, even if nothing woul
   direction = each(-1.0, 1.0)
   expect flags.at(direction, :linear)
   expect flags.at(direction * 1e300, :linear) fails :overflow
+  expect flags.at(direction * F64.infinity(), :linear) fails :invalid_distance
 }
 
 test "the search finds every key and every gap, in a table of each small size" {
