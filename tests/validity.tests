@@ -1,5 +1,4 @@
 // Values whose type says which of them are valid. These tests see only what a user would.
-import arrays
 import keyframes { Interpolation, Keyframe, ReadError, Table, Value }
 import vectors { vec2, vec3, vec4 }
 
@@ -64,9 +63,13 @@ Length is Value {
 
 fn length(meters: F64) -> Length { Length { meters } }
 
+fn valid_if(is_valid: Bool) -> Length {
+  length(if is_valid { 1.0 } else { -1.0 })
+}
+
 test "an array or a vector is valid only if each of its parts is, at any depth" {
   (a, b, c, d) = (each(true, false), each(true, false), each(true, false), each(true, false))
-  [x, y, z, w] = arrays.map([a, b, c, d], is_valid => length(if is_valid { 1.0 } else { -1.0 }))
+  (x, y, z, w) = (valid_if(a), valid_if(b), valid_if(c), valid_if(d))
   expect vec2(x, y).is_valid_in_table() == (a and b)
   expect vec3(x, y, z).is_valid_in_table() == (a and b and c)
   expect vec4(x, y, z, w).is_valid_in_table() == (a and b and c and d)
