@@ -1,34 +1,45 @@
 # Notes
 
 ## Open questions
-None.
+- Marks are read back from the keys, so `Keyframe` has a third field, with a default. Stet makes a
+  pattern name every field, so a program that takes a key apart as `Keyframe { position, value }`
+  has to add `..`, although programs were to compile unchanged. Is that acceptable? The other way is
+  to keep the marks out of `keys`, and then `Table.of(curve.keys)` would silently lose them.
 
 ## Rules that must always hold
-1. Reading at a key's position gives that key's value, bit for bit.
+1. Reading at a key's position gives that key's value, bit for bit, whatever the marks.
 2. Between two neighbouring keys, no number or numeric component leaves their range, even by a
-   rounding error, and whatever the user's blend returns.
-3. The same keys give the same curve, in whatever order they were added.
+   rounding error, and whatever the marks are or the user's blend returns.
+3. The same keys, with the same marks, give the same curve, in whatever order they were added.
 4. Each end follows its own rule. One that refuses never gives a value, and one that extends carries
-   on along the blend's own path, even if the blend would come back by another.
+   on along the blend's own path, even if the blend would come back by another. It holds instead if
+   its segment is a step or its key is eased.
 5. A lookup takes logarithmic time.
 6. No NaN or infinity gets into a table, or comes out of one, as a position or a numeric component.
    Nor does a value that its type calls invalid, and a blend is never given one.
 7. A key is never lost or overwritten by accident, and a refused edit changes nothing. No
-   edit changes an end's rule.
+   edit changes an end's rule. Replacing a value keeps the key's marks, and replacing the marks
+   keeps its value.
 8. Between keys, a blend gets a fraction from 0 to 1, whatever the positions' measure says.
+9. No value on one side of a cut's jump affects a read on the other side.
+10. A step read ignores all marks.
+11. A table with no marks gives the answers that it gave before there were marks, bit for bit.
 
 ## Other rules
 - 0.0 and -0.0 are the same position. `set` keeps the position that was there, and changes only the
-  value.
+  value. `set_marks` keeps it too.
 - A key's position is valid if its distance to itself is 0, so a logarithmic scale refuses 0.
 - A distance between keys is checked when a read needs it, and not when a key is added. Otherwise,
   whether a key was accepted could depend on the order of adding. Keys that are 0 apart fail only
   the reads between them or extended from them, and not a cubic in the next segment.
+- A cubic doesn't measure the segment across a key if that's a step or the key is eased, so a bad
+  distance there can't fail it.
 - A position that isn't equal to itself, such as a record with a NaN in it, is refused as NaN is.
 - If a distance is infinite, `half_distance_to` stands in for it, and is checked in the same way.
 - An infinite position can be read, and an end holds or refuses it as usual.
 - Even a flat end can't be extended to infinity, which fails with `:invalid_distance`, or by more
-  than 1e308 widths of its segment, which fails with `:overflow`.
+  than 1e308 widths of its segment, which fails with `:overflow`. One that holds because of a step or
+  an ease can be read at any distance, and needs no components.
 - Whole numbers are worked out as F64s. So an exact half may round either way, and near 2^53 an
   answer can be off in its last digit.
 - A cubic read calls the blend too, for the rest of the value, and fails if that overflows, even
@@ -37,3 +48,5 @@ None.
   the last key. If it isn't, the read fails with `:invalid_value`, whatever that blend would do.
 - Where two neighbouring segments differ in width or height by a factor that an F64 can't hold, the
   cubic's slope between them may be inexact. It still stays in range.
+- Just before an eased key, within about 1e-8 of the segment's width, the blend's fraction rounds to
+  1. So a blend that holds still until 1 jumps that much early.
