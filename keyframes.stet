@@ -9,7 +9,13 @@ import vectors { Vec2, Vec3, Vec4 }
 import ./cubic
 import ./numbers
 
-pub data Keyframe<P: Position, V: Value> { position: P, value: V }
+pub data Keyframe<P: Position, V: Value> { position: P, value: V, marks: Marks = Marks {} }
+
+// What a key says about the curve beside it. A step read ignores both marks.
+pub data Marks {
+  interpolation: Interpolation? = none,  // From this key to the next. With none, it's the read's.
+  eased: Bool = false,                   // The curve comes to rest at this key, on both sides.
+}
 
 // How a curve gets from one key to the next.
 pub type Interpolation =
@@ -34,6 +40,13 @@ KeyError is Shown {
       :duplicate_position => "two keys can't have the same position"
     }
   }
+}
+
+// Why marks were refused. A new case of KeyError would break callers that match all of its cases.
+pub type MarkError = | no_key
+
+MarkError is Shown {
+  fn text(self) -> LogLine { "there's no key at that position" }
 }
 
 // Why a table has no value to give.
@@ -109,10 +122,12 @@ pub fn Table.of(
 
 // Adds a key at a position that has none. The keys after it have to move along, so use `Table.of`
 // for a large number that are out of order.
-pub fn Table.add(edit self, take position: P, take value: V) fails KeyError {
+pub fn Table.add(edit self, take position: P, take value: V, marks: Marks = Marks {})
+    fails KeyError {
   claim succeeds == (is_valid_key(old position, old value) and not (old self).has_key(old position))
   claim if succeeds {
-    is_permutation(@keys, old @keys + [Keyframe { position: old position, value: old value }])
+    added = Keyframe { position: old position, value: old value, marks }
+    is_permutation(@keys, old @keys + [added])
   } else {
     identical(self, old self)
   }
@@ -122,10 +137,10 @@ pub fn Table.add(edit self, take position: P, take value: V) fails KeyError {
   check_key(position, value)
   index = @count_before(position)
   if @is_key_at(index, position) { fail :duplicate_position }
-  @keys.insert(index, Keyframe { position, value })
+  @keys.insert(index, Keyframe { position, value, marks })
 }
 
-// Adds a key, or replaces the value of the one that's already at this position.
+// Adds a key with no marks, or replaces just the value of the one that's already at this position.
 pub fn Table.set(edit self, take position: P, take value: V) fails KeyError {
   claim succeeds == is_valid_key(old position, old value)
   claim if succeeds {
@@ -142,6 +157,8 @@ pub fn Table.set(edit self, take position: P, take value: V) fails KeyError {
   // Equal positions can still differ, as 0.0 and -0.0 do, and the one that was there first stays.
   claim every key in old @keys { @has_exact_position(key.position) }
   claim if succeeds and not (old self).has_key(old position) { @has_exact_position(old position) }
+  claim every key in old @keys { @has_marks(key.position, key.marks) }
+  claim if succeeds and not (old self).has_key(old position) { @has_marks(old position, Marks {}) }
   claim @has_same_ends(old self)
 
   check_key(position, value)
@@ -151,6 +168,21 @@ pub fn Table.set(edit self, take position: P, take value: V) fails KeyError {
   } else {
     @keys.insert(index, Keyframe { position, value })
   }
+}
+
+// Replaces both marks of the key at a position. `Marks {}` clears them.
+pub fn Table.set_marks(edit self, position: P, marks: Marks) fails MarkError {
+  claim succeeds == (old self).has_key(position)
+  claim if fails { identical(self, old self) }
+  claim @keys.size == (old @keys).size and every i, key in old @keys {
+    identical(@keys[i], if key.position == position { Keyframe { ..key, marks } } else { key })
+  }
+
+  claim @has_same_ends(old self)
+
+  index = @count_before(position)
+  if not @is_key_at(index, position) { fail :no_key }
+  @keys[index].marks = marks
 }
 
 // Removes the key at a position and returns its value, or returns none if there's no key there.
@@ -418,6 +450,10 @@ spec fn Table.has_key(self, position: P) -> Bool {
 
 spec fn Table.has_exact_position(self, position: P) -> Bool {
   any key in @keys { identical(key.position, position) }
+}
+
+spec fn Table.has_marks(self, position: P, marks: Marks) -> Bool {
+  any key in @keys { key.position == position and key.marks == marks }
 }
 
 spec fn Table.has_same_ends(self, other: Table<P, V>) -> Bool {

@@ -46,7 +46,7 @@ test "a key that isn't finite is refused, and changes nothing" {
 
 // With so few positions, steps often meet at the same one.
 type Frame = Int where -3 <= it <= 3
-type Edit = add(Frame, i8) | set(Frame, i8) | remove(Frame)
+type Edit = add(Frame, i8, Marks) | set(Frame, i8) | set_marks(Frame, Marks) | remove(Frame)
 
 test "edits agree with a Map, and leave the ends' rules alone" (
   edits: List<Edit>,
@@ -54,24 +54,33 @@ test "edits agree with a Map, and leave the ends' rules alone" (
   after: Extrapolation,
 ) {
   var curve = Table<Int, F64>.new(before, after), model = Map<Int, F64>()
+  var marks_of = Map<Int, Marks>()
   for step in edits {
     match step {
-      :add(frame, value) if model.has(frame) => {
-        expect curve.add(frame, F64(value)) fails :duplicate_position
+      :add(frame, value, marks) if model.has(frame) => {
+        expect curve.add(frame, F64(value), marks) fails :duplicate_position
       }
-      :add(frame, value) => {
-        curve.add(frame, F64(value))
+      :add(frame, value, marks) => {
+        curve.add(frame, F64(value), marks)
+        marks_of[frame] = marks
         model[frame] = F64(value)
       }
       :set(frame, value) => {
         curve.set(frame, F64(value))
+        if not model.has(frame) { marks_of[frame] = Marks {} }
         model[frame] = F64(value)
       }
+      :set_marks(frame, marks) if model.has(frame) => {
+        curve.set_marks(frame, marks)
+        marks_of[frame] = marks
+      }
+      :set_marks(frame, marks) => expect curve.set_marks(frame, marks) fails :no_key
       :remove(frame) => expect curve.remove(frame) == model.swap_remove(frame)
     }
 
     expect curve.keys.map(key => key.position) == model.keys().sorted()
     expect curve.keys.all(key => model.get(key.position) == key.value)
+    expect curve.keys.all(key => marks_of.get(key.position) == key.marks)
     expect curve.before == before and curve.after == after
   }
 }

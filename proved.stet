@@ -4,7 +4,7 @@ part proofs/own_types, proofs/positions, proofs/success, proofs/values
 
 import vectors { Vec2, Vec3, Vec4 }
 import ./demo/camera { Camera }
-import ./keyframes { Interpolation, Keyframe, Position, Table, Value }
+import ./keyframes { Interpolation, Keyframe, Marks, Position, Table, Value }
 
 // Two tables that hold the same keys, in any order, are the same in every bit. A read depends on
 // nothing else, so they give the same curve.
@@ -29,7 +29,7 @@ fn order_is_forgotten<P: Position, V: Value>(
   for done, key in keys {
     invariant is_permutation(one_by_one.keys, keys[..done])
 
-    one_by_one.add(key.position, key.value)
+    one_by_one.add(key.position, key.value, key.marks)
   }
 
   at_once = Table.of(shuffled)
@@ -42,6 +42,7 @@ fn use_in_every_way<P: Position, V: Value>(position: P, value: V) {
   var curve = Table<P, V>.new()
   curve.add(position, value)
   curve.set(position, value)
+  curve.set_marks(position, Marks { eased: true })
   _ = curve.at(position, :cubic)
   _ = curve.remove(position)
   _ = order_is_forgotten(curve.keys, curve.keys)

@@ -1,5 +1,5 @@
 // Tables of a user's own types. These tests see only what a user would.
-import keyframes { Interpolation, Keyframe, Position, Table, Value }
+import keyframes { Interpolation, Keyframe, Marks, Position, Table, Value }
 import vectors { vec2, vec3, vec4 }
 
 fn two_keys<V: Value>(take first: V, take second: V) -> Table<F64, V> {
@@ -40,6 +40,7 @@ test "a position with a NaN in it is refused, even where its other parts give it
   broken = Timecode { shot: each(0, 1, 2, 4), seconds: F64.nan() }
   expect curve.at(broken, each(Interpolation.all)) fails :invalid_position
   expect curve.set(broken, 1.0) fails :invalid_position
+  expect curve.set_marks(broken, Marks { eased: true }) fails :no_key
   expect curve.remove(broken) is none
 }
 
