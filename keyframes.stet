@@ -201,7 +201,8 @@ pub fn Table.remove(edit self, position: P) -> V? {
   @keys.remove(index).value
 }
 
-// Reads the curve at any position, in O(log n) time.
+// Reads the curve at any position, in O(log n) time. A segment follows `interpolation` unless its
+// key has one of its own, but a step read ignores all marks.
 pub fn Table.at(self, position: P, interpolation: Interpolation) -> V fails ReadError {
   // A record that holds a NaN isn't equal to itself, but its other fields can still put it in
   // order.
@@ -215,20 +216,24 @@ pub fn Table.at(self, position: P, interpolation: Interpolation) -> V fails Read
   claim every i in 1..@keys.size {
     if is_a_place and @keys[i - 1].position < position < @keys[i].position {
       (if succeeds { is_between(result, @keys[i - 1].value, @keys[i].value) })
-        and (if interpolation == :step { succeeds and identical(result, @keys[i - 1].value) })
+        and (if interpolation == :step or @keys[i - 1].marks.interpolation == :step {
+          succeeds and identical(result, @keys[i - 1].value)
+        })
     }
   }
 
   claim if @keys.first() is some(first) and is_a_place and position < first.position {
+    starts_flat = is_flat or first.marks.interpolation == :step
     (if @before == :refuse { fails :before_start })
-      and (if @before == :hold or (@before == :extend and is_flat) {
+      and (if @before == :hold or (@before == :extend and starts_flat) {
         succeeds and identical(result, first.value)
       })
   }
 
   claim if @keys.last() is some(last) and is_a_place and position > last.position {
+    ends_flat = is_flat or @keys[@keys.size - 2].marks.interpolation == :step
     (if @after == :refuse { fails :after_end })
-      and (if @after == :hold or (@after == :extend and is_flat) {
+      and (if @after == :hold or (@after == :extend and ends_flat) {
         succeeds and identical(result, last.value)
       })
   }
@@ -241,7 +246,11 @@ pub fn Table.at(self, position: P, interpolation: Interpolation) -> V fails Read
     @after == :refuse and position > @keys[@keys.size - 1].position
   }
 
-  claim if fails :no_components { interpolation == :cubic and V.component_count == 0 }
+  claim if fails :no_components {
+    V.component_count == 0 and interpolation != :step and any i in 0..@keys.size - 1 {
+      @is_read_from(i, position) and (@keys[i].marks.interpolation else interpolation) == :cubic
+    }
+  }
 
   claim if succeeds { is_valid_value(result) }
 
@@ -265,29 +274,35 @@ pub fn Table.at(self, position: P, interpolation: Interpolation) -> V fails Read
   }
 }
 
-fn Table.before_start(self, position: P, interpolation: Interpolation) -> V {
+// How a read follows the segment that starts at this key.
+fn Keyframe.interpolation_in(self, requested: Interpolation) -> Interpolation {
+  if requested == :step { :step } else { @marks.interpolation else requested }
+}
+
+fn Table.before_start(self, position: P, requested: Interpolation) -> V {
   require not @keys.is_empty()
 
   first = @keys[0]
   match @before {
     :refuse => fail ReadError.before_start
-    :extend if @has_slope(interpolation) => {
+    :extend if @has_slope(0, requested) => {
       second = @keys[1]
       widths = ratio(position, first.position, first.position, second.position)
-      extended(first.value, second.value, -widths, interpolation)
+      extended(first.value, second.value, -widths, first.interpolation_in(requested))
     }
     :hold | :extend => first.value
   }
 }
 
-fn Table.after_end(self, position: P, interpolation: Interpolation) -> V {
+fn Table.after_end(self, position: P, requested: Interpolation) -> V {
   require not @keys.is_empty()
 
   last = @keys[@keys.size - 1]
   match @after {
     :refuse => fail ReadError.after_end
-    :extend if @has_slope(interpolation) => {
+    :extend if @has_slope(@keys.size - 2, requested) => {
       previous = @keys[@keys.size - 2]
+      interpolation = previous.interpolation_in(requested)
       widths = ratio(last.position, position, previous.position, last.position)
       beyond = extended(previous.value, last.value, 1.0 + widths, interpolation)
 
@@ -299,8 +314,9 @@ fn Table.after_end(self, position: P, interpolation: Interpolation) -> V {
   }
 }
 
-fn Table.has_slope(self, interpolation: Interpolation) -> Bool {
-  interpolation != :step and @keys.size >= 2
+// Whether there's a segment that starts at `index`, and it isn't a step.
+fn Table.has_slope(self, index: Int, requested: Interpolation) -> Bool {
+  0 <= index < @keys.size - 1 and @keys[index].interpolation_in(requested) != :step
 }
 
 // The value at a fraction of the way from one value to another, which may be outside their range.
@@ -318,18 +334,22 @@ fn extended<V: Value>(from: V, to: V, fraction: F64, interpolation: Interpolatio
 }
 
 // The value at a position that's between the key at `index` and the next one.
-fn Table.between(self, index: Int, position: P, interpolation: Interpolation) -> V {
+fn Table.between(self, index: Int, position: P, requested: Interpolation) -> V {
   require 0 <= index < @keys.size - 1
 
   from = @keys[index]
   to = @keys[index + 1]
+  interpolation = from.interpolation_in(requested)
   if interpolation == :step { return from.value }
   check_components<V>(interpolation)
 
   // A measure that rounds can put a position a little further away than the next key.
   fraction = min(ratio(from.position, position, from.position, to.position), 1.0)
   var value = from.value.blend(to.value, fraction)
-  if interpolation == :cubic { @set_cubic_components(edit value, index, fraction) }
+  if interpolation == :cubic {
+    @set_cubic_components(edit value, index, fraction, requested)
+  }
+
   confine(edit value, from.value, to.value)
   check_blended(value)
   value
@@ -337,29 +357,55 @@ fn Table.between(self, index: Int, position: P, interpolation: Interpolation) ->
 
 // Slopes depend only on the four nearest keys, and are worked out for each read. So there's nothing
 // for an edit to keep up to date, and nothing that could remember the order of the edits.
-fn Table.set_cubic_components(self, edit value: V, index: Int, fraction: F64) {
+fn Table.set_cubic_components(
+  self,
+  edit value: V,
+  index: Int,
+  fraction: F64,
+  requested: Interpolation,
+) {
   require 0 <= index < @keys.size - 1
 
   from = @keys[index]
   to = @keys[index + 1]
-  width_before = if index > 0 { @relative_width(index - 1, index) } else { none }
-  width_after = if index + 2 < @keys.size { @relative_width(index + 1, index) } else { none }
+  start_joint = @joint(index, index - 1, requested)
+  finish_joint = @joint(index, index + 1, requested)
 
   for component in 0..V.component_count {
     start = from.value.component(component)
     finish = to.value.component(component)
-
-    var start_slope = cubic.end_slope, finish_slope = cubic.end_slope
-    if width_before is some(width) {
-      start_slope = cubic.slope(@keys[index - 1].value.component(component), start, finish, width)
-    }
-
-    if width_after is some(width) {
-      finish_slope = cubic.slope(@keys[index + 2].value.component(component), finish, start, width)
-    }
-
+    start_slope = @slope(start_joint, index - 1, component, start, finish)
+    finish_slope = @slope(finish_joint, index + 2, component, finish, start)
     progress = cubic.progress(fraction, start_slope, finish_slope)
     value.set_component(component, numbers.lerp(start, finish, progress))
+  }
+}
+
+// What a cubic segment meets at one of its keys. A width is the other segment's, over its own.
+type Joint =
+  | end  // The end of the table, or a cut. Nothing beyond it may be looked at.
+  | line(F64)
+  | curve(F64)
+
+// What the cubic segment that starts at `index` meets, on the side of the one that would start at
+// `outer`.
+fn Table.joint(self, index: Int, outer: Int, requested: Interpolation) -> Joint {
+  require 0 <= index < @keys.size - 1
+
+  if not @has_slope(outer, requested) { return :end }
+  width = @relative_width(outer, index)
+  if @keys[outer].interpolation_in(requested) == :linear { :line(width) } else { :curve(width) }
+}
+
+// One component's slope at a joint. `near` is its number there, `far` is its number at the cubic
+// segment's other key, and `outer` is the index of the key on the other side of the joint.
+fn Table.slope(self, joint: Joint, outer: Int, component: Int, near: F64, far: F64) -> F64 {
+  require joint is :end or 0 <= outer < @keys.size, 0 <= component < V.component_count
+
+  match joint {
+    :end => cubic.end_slope
+    :line(width) => cubic.line_slope(@keys[outer].value.component(component), near, far, width)
+    :curve(width) => cubic.slope(@keys[outer].value.component(component), near, far, width)
   }
 }
 
@@ -454,6 +500,15 @@ spec fn Table.has_exact_position(self, position: P) -> Bool {
 
 spec fn Table.has_marks(self, position: P, marks: Marks) -> Bool {
   any key in @keys { key.position == position and key.marks == marks }
+}
+
+// The position is in the segment that starts at `index`, or beyond an end that extends it.
+spec fn Table.is_read_from(self, index: Int, position: P) -> Bool {
+  require 0 <= index < @keys.size - 1
+
+  @keys[index].position < position < @keys[index + 1].position
+    or (@before == :extend and index == 0 and position < @keys[index].position)
+    or (@after == :extend and index == @keys.size - 2 and position > @keys[index + 1].position)
 }
 
 spec fn Table.has_same_ends(self, other: Table<P, V>) -> Bool {

@@ -186,10 +186,27 @@ test "that holds for numbers of any size" (bits: List<(u64, u64)>) {
   for interpolation in Interpolation.all { expect_in_range(curve, interpolation) }
 }
 
+test "it holds whatever the marks, and each key reads back exactly" (
+  rows: List<(u64, u64, Marks)>,
+) {
+  var curve = Table<F64, F64>.new()
+  for (position, value, marks) in rows {
+    curve.add(any_float(position), any_float(value), marks) catch _ { continue }
+  }
+
+  for interpolation in Interpolation.all {
+    expect_in_range(curve, interpolation)
+    expect curve.keys.all(key => curve.at(key.position, interpolation).bits() == key.value.bits())
+  }
+}
+
 test "it holds where one segment is too much wider and taller than the next to compare them" {
   tiny = each(1e-300, -1e-300)
   huge = 1.0 / tiny
-  expect_in_range(table_of_finite([(-huge, -huge), (0.0, 0.0), (tiny, tiny)]), :cubic)
+  var curve = table_of_finite([(-huge, -huge), (0.0, 0.0), (tiny, tiny)])
+  expect_in_range(curve, :cubic)
+  curve.set_marks(curve.keys[each(0, 1)].position, Marks { interpolation: :linear })
+  expect_in_range(curve, :cubic)
 }
 
 test "a cubic eases into a plateau, and is flat along it" {

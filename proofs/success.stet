@@ -12,12 +12,17 @@ spec fn has_moderate_values<P: Position>(curve: Table<P, F64>, index: Size) -> B
     and is_moderate(curve.keys[index + 1].value)
 }
 
+// A linear read follows the segment that starts at `index` in a straight line.
+spec fn is_linear<P: Position, V: Value>(curve: Table<P, V>, index: Size) -> Bool {
+  index < curve.keys.size and curve.keys[index].marks.interpolation is none | :linear
+}
+
 pub fn read_between_numbers(curve: Table<F64, F64>, index: Size, position: F64) -> F64 {
   spec start = curve.keys[index].position
   spec end = curve.keys[index + 1].position
 
   proved require is_in_segment(curve, index, position), has_moderate_values(curve, index)
-  proved require is_moderate(start), is_moderate(end)
+  proved require is_moderate(start), is_moderate(end), is_linear(curve, index)
 
   claim succeeds
 
@@ -27,6 +32,7 @@ pub fn read_between_numbers(curve: Table<F64, F64>, index: Size, position: F64) 
 
 pub fn read_between_durations(curve: Table<Duration, F64>, index: Size, time: Duration) -> F64 {
   proved require is_in_segment(curve, index, time), has_moderate_values(curve, index)
+  proved require is_linear(curve, index)
 
   claim succeeds
 
@@ -35,6 +41,7 @@ pub fn read_between_durations(curve: Table<Duration, F64>, index: Size, time: Du
 
 pub fn read_between_moments(curve: Table<Moment, F64>, index: Size, time: Moment) -> F64 {
   proved require is_in_segment(curve, index, time), has_moderate_values(curve, index)
+  proved require is_linear(curve, index)
 
   claim succeeds
 
@@ -48,7 +55,7 @@ pub fn blend_between_durations(curve: Table<Duration, Wild>, index: Size, time: 
   spec passed = F64(time.micros() - earlier.position.micros())
   spec width = F64(later.position.micros() - earlier.position.micros())
 
-  proved require is_in_segment(curve, index, time)
+  proved require is_in_segment(curve, index, time), is_linear(curve, index)
 
   claim Wild.blend called
   claim before Wild.blend(from, to, fraction) {
@@ -66,7 +73,7 @@ pub fn judge_between_durations(curve: Table<Duration, Wild>, index: Size, time: 
   spec to = curve.keys[index + 1].value
   spec nearest = max(min(from.number, to.number), min(from.answer, max(from.number, to.number)))
 
-  proved require is_in_segment(curve, index, time)
+  proved require is_in_segment(curve, index, time), is_linear(curve, index)
 
   claim succeeds or fails :overflow or fails :invalid_value
   claim (fails :overflow) == not from.answer.is_finite()

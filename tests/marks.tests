@@ -1,7 +1,9 @@
 // Keys that have their own interpolation, or are eased. These tests see only what a user would.
-import keyframes { KeyError, Keyframe, MarkError, Marks, Table }
+import keyframes { Interpolation, KeyError, Keyframe, MarkError, Marks, Table }
 
 const step = Marks { interpolation: :step }
+const linear = Marks { interpolation: :linear }
+const cubic = Marks { interpolation: :cubic }
 const eased = Marks { eased: true }
 
 fn key(position: F64, value: F64, marks: Marks = Marks {}) -> Keyframe<F64, F64> {
@@ -46,3 +48,55 @@ fn refusal_of(position: F64) -> Str {
 }
 
 expect refusal_of(0.0) == "duplicate"
+
+fn extending(take keys: List<Keyframe<F64, F64>>) -> Table<F64, F64> {
+  Table.of(keys, before: :extend, after: :extend)
+}
+
+// Each pair is a position, and what a read there should give.
+fn expect_reads(curve: Table<F64, F64>, interpolation: Interpolation, reads: [(F64, F64)]) {
+  for (position, value) in reads {
+    expect curve.at(position, interpolation).is_near(value, 1e-12)
+  }
+}
+
+test "a step is a cut, and the cubics beside it don't see across it" {
+  curve = Table.of([
+    key(0.0, 0.0),
+    key(10.0, 10.0),
+    key(20.0, 40.0, step),
+    key(30.0, 100.0),
+    key(40.0, 110.0),
+    key(50.0, 140.0),
+  ])
+
+  expect_reads(curve, :cubic, [(15.0, 23.125), (25.0, 40.0), (29.9, 40.0)])
+  expect_reads(curve, :cubic, [(30.0, 100.0), (35.0, 104.375)])
+
+  var changed_after = copy curve, changed_before = copy curve
+  changed_after.set(30.0, -500.0)
+  changed_before.set(20.0, 0.0)
+  expect changed_after.at(15.0, :cubic).bits() == curve.at(15.0, :cubic).bits()
+  expect changed_before.at(35.0, :cubic).bits() == curve.at(35.0, :cubic).bits()
+  expect changed_before.at(25.0, :cubic) == 0.0
+}
+
+test "a cubic takes the slope of a straight run beside it, unless that would overshoot" {
+  var curve = Table.of([key(0.0, 0.0), key(10.0, 10.0, linear), key(20.0, 30.0), key(30.0, 32.0)])
+  expect_reads(curve, :cubic, [(5.0, 3.75), (15.0, 20.0), (25.0, 31.5)])
+  curve.set(30.0, 20.0)
+  expect_reads(curve, :cubic, [(25.0, 26.25)])
+}
+
+test "a cubic segment is cubic in a linear read, but not in a step read" {
+  curve = Table.of([key(0.0, 0.0), key(10.0, 10.0, cubic), key(20.0, 40.0), key(30.0, 60.0)])
+  expect_reads(curve, :linear, [(5.0, 5.0), (15.0, 23.75), (25.0, 50.0)])
+  expect curve.at(15.0, :step) == 10.0
+}
+
+test "an end goes by its own segment, and the last key's choice waits for a key to follow it" {
+  var curve = extending([key(0.0, 0.0, step), key(10.0, 10.0), key(20.0, 30.0, step)])
+  expect_reads(curve, :cubic, [(-5.0, 0.0), (5.0, 0.0), (15.0, 20.0), (25.0, 40.0)])
+  curve.add(30.0, 0.0)
+  expect_reads(curve, :cubic, [(15.0, 20.0), (25.0, 30.0), (35.0, 0.0), (F64.infinity(), 0.0)])
+}

@@ -1,5 +1,5 @@
 // Compares tables with a slow, plain model, which is written from the textbook formulas.
-import keyframes { Interpolation, Keyframe, Table }
+import keyframes { Interpolation, Keyframe, Marks, Table }
 import random
 
 type Point = Keyframe<F64, F64>
@@ -8,10 +8,22 @@ fn secant(points: [Point], i: Int) -> F64 {
   (points[i + 1].value - points[i].value) / (points[i + 1].position - points[i].position)
 }
 
-fn model_slope(points: [Point], i: Int) -> F64 {
-  if i == 0 { return secant(points, 0) }
-  if i == points.size - 1 { return secant(points, i - 1) }
+// The interpolation of the segment that starts at `i`, if there is one.
+fn model_kind(points: [Point], i: Int, asked: Interpolation) -> Interpolation? {
+  if i < 0 or i >= points.size - 1 { return none }
+  if asked != :step and points[i].marks.interpolation is some(own) { own } else { asked }
+}
+
+// The slope at point `i` of the cubic segment `own`, where `across` is the segment beyond the
+// point.
+fn model_slope(points: [Point], i: Int, own: Int, across: Int, asked: Interpolation) -> F64 {
+  kind = model_kind(points, across, asked)
+  if kind is none | :step { return secant(points, own) }
   if secant(points, i - 1) * secant(points, i) <= 0.0 { return 0.0 }
+  if kind == :linear {
+    limit = 3.0 * secant(points, own)
+    return if secant(points, across).abs() > limit.abs() { limit } else { secant(points, across) }
+  }
 
   left = points[i].position - points[i - 1].position
   right = points[i + 1].position - points[i].position
@@ -25,7 +37,9 @@ fn model_at(points: [Point], x: F64, interpolation: Interpolation) -> F64 {
   i = points.count(point => point.position <= x) - 1
   if i < 0 or i == points.size - 1 {
     end = max(i, 0)
-    slope = if interpolation == :step or points.size == 1 { 0.0 } else { model_slope(points, end) }
+    segment = max(end - 1, 0)
+    is_held = model_kind(points, segment, interpolation) is none | :step
+    slope = if is_held { 0.0 } else { secant(points, segment) }
     return points[end].value + slope * (x - points[end].position)
   }
 
@@ -33,13 +47,13 @@ fn model_at(points: [Point], x: F64, interpolation: Interpolation) -> F64 {
 
   width = points[i + 1].position - points[i].position
   t = (x - points[i].position) / width
-  match interpolation {
+  match model_kind(points, i, interpolation) else panic("x is in a segment") {
     :step => points[i].value
     :linear => (1.0 - t) * points[i].value + t * points[i + 1].value
     :cubic => (2.0 * t * t * t - 3.0 * t * t + 1.0) * points[i].value
-      + (t * t * t - 2.0 * t * t + t) * width * model_slope(points, i)
+      + (t * t * t - 2.0 * t * t + t) * width * model_slope(points, i, i, i - 1, interpolation)
       + (3.0 * t * t - 2.0 * t * t * t) * points[i + 1].value
-      + (t * t * t - t * t) * width * model_slope(points, i + 1)
+      + (t * t * t - t * t) * width * model_slope(points, i + 1, i, i + 1, interpolation)
   }
 }
 
@@ -98,5 +112,54 @@ test "the order of adding keys doesn't change a bit of the curve" (
 
   for place in places_along(at_once) {
     expect one_by_one.at(place, interpolation).bits() == at_once.at(place, interpolation).bits()
+  }
+}
+
+// These are close together, so that most places are between them, and often have equal values.
+fn marked_points_of(rows: [(u8, i8, Marks)]) -> List<Point> {
+  by_position = Map.of(rows, ((position, value, marks)) => (position % 16, (value, marks)))
+  by_position.map((position, (value, marks)) => {
+    Point { position: F64(position), value: F64(value), marks }
+  })
+}
+
+const marked_places = List.filled_by(77, i => F64(i) / 4.0 - 2.0)
+
+test "a table with marks agrees with the model, and is the same in any order" (
+  rows: List<(u8, i8, Marks)>,
+  seed: u64,
+) {
+  if rows.is_empty() { return }
+  var shuffled = marked_points_of(rows), rng = random.new(seed), curve = table_of([])
+  rng.shuffle(edit shuffled)
+  for point in shuffled { curve.add(point.position, point.value, point.marks) }
+  expect curve.keys == table_of(marked_points_of(rows)).keys
+
+  points = shuffled.sorted_by(point => point.position)
+  for interpolation in Interpolation.all {
+    for place in marked_places {
+      expect curve.at(place, interpolation).is_near(model_at(points, place, interpolation), 1e-10)
+    }
+  }
+}
+
+test "no value on one side of a cut changes a bit of a read on the other" (
+  rows: List<(u8, i8, Marks)>,
+  changed: u8,
+  value: i8,
+) {
+  if rows.is_empty() { return }
+  curve = table_of(marked_points_of(rows))
+  moved = curve.keys[Int(changed) % curve.keys.size].position
+  var other = copy curve
+  other.set(moved, F64(value))
+  for i in 1..curve.keys.size {
+    if curve.keys[i - 1].marks.interpolation != :step { continue }
+    jump = curve.keys[i].position
+    for place in marked_places.filter(x => (x < jump) != (moved < jump)) {
+      for interpolation in Interpolation.all {
+        expect other.at(place, interpolation).bits() == curve.at(place, interpolation).bits()
+      }
+    }
   }
 }

@@ -356,3 +356,42 @@ test "a part of any vector or array follows its own curve, whatever its blend an
     expect fours.at(frame, interpolation) == vec4(p[0], p[1], p[2], p[3])
   }
 }
+
+fn bearings_marked(first: Marks, second: Marks = Marks {}) -> Table<F64, Bearing> {
+  var curve = Table<F64, Bearing>.new(before: :extend, after: :extend)
+  curve.add(0.0, Bearing { degrees: 350.0 }, first)
+  curve.add(20.0, Bearing { degrees: 70.0 }, second)
+  curve
+}
+
+test "only a cubic segment needs components, between its keys or beyond them" {
+  (place, along_line, held) = each((10.0, 30.0, 350.0), (-5.0, 330.0, 350.0), (25.0, 90.0, 70.0))
+  expect bearings_marked(Marks {}).at(place, :cubic) fails :no_components
+  expect bearings_marked(Marks { interpolation: :linear }).at(place, :cubic).degrees == along_line
+  expect bearings_marked(Marks { interpolation: :step }).at(place, :cubic).degrees == held
+  expect bearings_marked(Marks { interpolation: :cubic }).at(place, :linear) fails :no_components
+  expect bearings_marked(Marks { interpolation: :cubic }).at(place, :step).degrees == held
+}
+
+test "an end is extended as its segment is interpolated, whatever the read asks for" {
+  var curve = sloppy_curve(0.25)
+  curve.before = :extend
+  curve.set_marks(0.0, Marks { interpolation: :linear })
+  expect curve.at(-2.0, :cubic).number == -0.75
+  curve.set_marks(0.0, Marks { interpolation: :cubic })
+  expect curve.at(-2.0, :linear).number == -1.0
+}
+
+test "a cubic doesn't measure across a cut" {
+  var curve = Table<Mismeasured, F64>.new()
+  broken = Mismeasured { place: 0, distance: F64.nan().bits() }
+  curve.add(broken, 1.0)
+  for place in [2, 4] {
+    curve.add(Mismeasured { place, distance: (1.0).bits() }, 2.0)
+  }
+
+  inside = Mismeasured { place: 3, distance: 0 }
+  expect curve.at(inside, :cubic) fails :invalid_distance
+  curve.set_marks(broken, Marks { interpolation: :step })
+  expect curve.at(inside, :cubic) == 2.0
+}
