@@ -42,6 +42,13 @@ pub fn progress(fraction: F64, start_slope: F64, finish_slope: F64) -> F64 {
   (fraction + fraction * rest * bend).clamp(0.0, 1.0)
 }
 
+// The fraction that a blend is given, at a fraction of a segment's width. It follows the cubic that
+// is at rest at an eased end, and as steep as a straight line at any other.
+pub fn ease(fraction: F64, eases_start: Bool, eases_finish: Bool) -> F64 {
+  if not (eases_start or eases_finish) { return fraction }
+  progress(fraction, if eases_start { 0.0 } else { 1.0 }, if eases_finish { 0.0 } else { 1.0 })
+}
+
 // How many times steeper a segment is than the other, or none if the slope between them is flat.
 fn relative_steepness(outer: F64, near: F64, far: F64, outer_width: F64) -> F64? {
   // Anything but a flat slope would overshoot at a peak, a trough or the edge of a plateau.

@@ -26,7 +26,7 @@ pub type Interpolation =
 // What a curve does beyond one of its ends.
 pub type Extrapolation =
   | hold    // Keeps the end key's value.
-  | extend  // Continues the curve's slope. Steps and a lone key have none, and so are held.
+  | extend  // Continues the curve's slope. A step, an eased key and a lone key have none, so hold.
   | refuse  // Fails with `:before_start` or `:after_end`.
 
 // Why a key was refused.
@@ -223,7 +223,7 @@ pub fn Table.at(self, position: P, interpolation: Interpolation) -> V fails Read
   }
 
   claim if @keys.first() is some(first) and is_a_place and position < first.position {
-    starts_flat = is_flat or first.marks.interpolation == :step
+    starts_flat = is_flat or first.marks.eased or first.marks.interpolation == :step
     (if @before == :refuse { fails :before_start })
       and (if @before == :hold or (@before == :extend and starts_flat) {
         succeeds and identical(result, first.value)
@@ -231,7 +231,7 @@ pub fn Table.at(self, position: P, interpolation: Interpolation) -> V fails Read
   }
 
   claim if @keys.last() is some(last) and is_a_place and position > last.position {
-    ends_flat = is_flat or @keys[@keys.size - 2].marks.interpolation == :step
+    ends_flat = is_flat or last.marks.eased or @keys[@keys.size - 2].marks.interpolation == :step
     (if @after == :refuse { fails :after_end })
       and (if @after == :hold or (@after == :extend and ends_flat) {
         succeeds and identical(result, last.value)
@@ -285,7 +285,7 @@ fn Table.before_start(self, position: P, requested: Interpolation) -> V {
   first = @keys[0]
   match @before {
     :refuse => fail ReadError.before_start
-    :extend if @has_slope(0, requested) => {
+    :extend if not first.marks.eased and @has_slope(0, requested) => {
       second = @keys[1]
       widths = ratio(position, first.position, first.position, second.position)
       extended(first.value, second.value, -widths, first.interpolation_in(requested))
@@ -300,7 +300,7 @@ fn Table.after_end(self, position: P, requested: Interpolation) -> V {
   last = @keys[@keys.size - 1]
   match @after {
     :refuse => fail ReadError.after_end
-    :extend if @has_slope(@keys.size - 2, requested) => {
+    :extend if not last.marks.eased and @has_slope(@keys.size - 2, requested) => {
       previous = @keys[@keys.size - 2]
       interpolation = previous.interpolation_in(requested)
       widths = ratio(last.position, position, previous.position, last.position)
@@ -345,7 +345,7 @@ fn Table.between(self, index: Int, position: P, requested: Interpolation) -> V {
 
   // A measure that rounds can put a position a little further away than the next key.
   fraction = min(ratio(from.position, position, from.position, to.position), 1.0)
-  var value = from.value.blend(to.value, fraction)
+  var value = from.value.blend(to.value, cubic.ease(fraction, from.marks.eased, to.marks.eased))
   if interpolation == :cubic {
     @set_cubic_components(edit value, index, fraction, requested)
   }
@@ -368,8 +368,8 @@ fn Table.set_cubic_components(
 
   from = @keys[index]
   to = @keys[index + 1]
-  start_joint = @joint(index, index - 1, requested)
-  finish_joint = @joint(index, index + 1, requested)
+  start_joint = if from.marks.eased { Joint.rest } else { @joint(index, index - 1, requested) }
+  finish_joint = if to.marks.eased { Joint.rest } else { @joint(index, index + 1, requested) }
 
   for component in 0..V.component_count {
     start = from.value.component(component)
@@ -383,9 +383,10 @@ fn Table.set_cubic_components(
 
 // What a cubic segment meets at one of its keys. A width is the other segment's, over its own.
 type Joint =
-  | end  // The end of the table, or a cut. Nothing beyond it may be looked at.
-  | line(F64)
-  | curve(F64)
+  | rest        // An eased key, whatever is across it.
+  | end         // The end of the table, or a cut. Nothing beyond it may be looked at.
+  | line(F64)   // A linear segment.
+  | curve(F64)  // Another cubic.
 
 // What the cubic segment that starts at `index` meets, on the side of the one that would start at
 // `outer`.
@@ -400,9 +401,10 @@ fn Table.joint(self, index: Int, outer: Int, requested: Interpolation) -> Joint 
 // One component's slope at a joint. `near` is its number there, `far` is its number at the cubic
 // segment's other key, and `outer` is the index of the key on the other side of the joint.
 fn Table.slope(self, joint: Joint, outer: Int, component: Int, near: F64, far: F64) -> F64 {
-  require joint is :end or 0 <= outer < @keys.size, 0 <= component < V.component_count
+  require joint is :rest | :end or 0 <= outer < @keys.size, 0 <= component < V.component_count
 
   match joint {
+    :rest => 0.0
     :end => cubic.end_slope
     :line(width) => cubic.line_slope(@keys[outer].value.component(component), near, far, width)
     :curve(width) => cubic.slope(@keys[outer].value.component(component), near, far, width)
@@ -506,9 +508,13 @@ spec fn Table.has_marks(self, position: P, marks: Marks) -> Bool {
 spec fn Table.is_read_from(self, index: Int, position: P) -> Bool {
   require 0 <= index < @keys.size - 1
 
-  @keys[index].position < position < @keys[index + 1].position
-    or (@before == :extend and index == 0 and position < @keys[index].position)
-    or (@after == :extend and index == @keys.size - 2 and position > @keys[index + 1].position)
+  from = @keys[index]
+  to = @keys[index + 1]
+  extends_back = @before == :extend and index == 0 and not from.marks.eased
+  extends_on = @after == :extend and index == @keys.size - 2 and not to.marks.eased
+  from.position < position < to.position
+    or (extends_back and position < from.position)
+    or (extends_on and position > to.position)
 }
 
 spec fn Table.has_same_ends(self, other: Table<P, V>) -> Bool {

@@ -142,11 +142,14 @@ pub fn extend_in_order(
   proved require keys.size >= 2, interpolation != :step
 
   claim if succeeds and curve.before == :extend and position < keys[0].position {
-    keys[0].marks.interpolation == :step or Wild.blend(keys[0].value, keys[1].value, _) called
+    keys[0].marks.eased
+      or keys[0].marks.interpolation == :step
+      or Wild.blend(keys[0].value, keys[1].value, _) called
   }
 
   claim if succeeds and curve.after == :extend and position > keys[last].position {
-    keys[last - 1].marks.interpolation == :step
+    keys[last].marks.eased
+      or keys[last - 1].marks.interpolation == :step
       or Wild.blend(keys[last - 1].value, keys[last].value, _) called
   }
 

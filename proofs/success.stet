@@ -48,12 +48,14 @@ pub fn read_between_moments(curve: Table<Moment, F64>, index: Size, time: Moment
   curve.at(time, :linear)
 }
 
-// The blend is from the earlier key to the later one, by the share of the time that has passed.
+// The blend is from the earlier key to the later one, by the share of the time that has passed,
+// unless a key is eased. Then it's within rounding of the formula for that ease.
 pub fn blend_between_durations(curve: Table<Duration, Wild>, index: Size, time: Duration) -> Wild {
   spec earlier = curve.keys[index]
   spec later = curve.keys[index + 1]
   spec passed = F64(time.micros() - earlier.position.micros())
   spec width = F64(later.position.micros() - earlier.position.micros())
+  spec share = min(passed / width, 1.0)
 
   proved require is_in_segment(curve, index, time), is_linear(curve, index)
 
@@ -61,10 +63,19 @@ pub fn blend_between_durations(curve: Table<Duration, Wild>, index: Size, time: 
   claim before Wild.blend(from, to, fraction) {
     identical(from, earlier.value)
       and identical(to, later.value)
-      and fraction == min(passed / width, 1.0)
+      and is_eased_share(fraction, share, earlier.marks.eased, later.marks.eased)
   }
 
   curve.at(time, :linear)
+}
+
+spec fn is_eased_share(fraction: F64, t: F64, eases_earlier: Bool, eases_later: Bool) -> Bool {
+  match (eases_earlier, eases_later) {
+    (false, false) => fraction == t
+    (true, false) => (fraction - (2.0 * t * t - t * t * t)).abs() <= 1e-12
+    (false, true) => (fraction - (t + t * t - t * t * t)).abs() <= 1e-12
+    (true, true) => (fraction - (3.0 * t * t - 2.0 * t * t * t)).abs() <= 1e-12
+  }
 }
 
 // What's judged is the blend's answer once it's in range. One that isn't finite is an overflow.

@@ -100,3 +100,52 @@ test "an end goes by its own segment, and the last key's choice waits for a key 
   curve.add(30.0, 0.0)
   expect_reads(curve, :cubic, [(15.0, 20.0), (25.0, 30.0), (35.0, 0.0), (F64.infinity(), 0.0)])
 }
+
+test "the curve comes to rest at eased ends, which then hold if they extend" {
+  keys = [key(0.0, 0.0, eased), key(24.0, 8.0), key(48.0, 10.0, eased)]
+  curve = extending(keys)
+  expect_reads(curve, :cubic, [(6.0, 1.1), (12.0, 3.6), (24.0, 8.0), (36.0, 9.4)])
+  expect_reads(curve, :linear, [(12.0, 3.0), (36.0, 9.25)])
+
+  interpolation = each(Interpolation.all)
+  expect_reads(curve, interpolation, [(-10.0, 0.0), (60.0, 10.0), (F64.infinity(), 10.0)])
+  expect Table.of(keys).at(-10.0, interpolation) fails :before_start
+  expect Table.of(keys).at(60.0, interpolation) fails :after_end
+}
+
+test "easing the key next to an end changes nothing beyond it" {
+  curve = extending([key(0.0, 0.0), key(24.0, 8.0, eased), key(48.0, 10.0)])
+  expect_reads(curve, :cubic, [(-12.0, -4.0), (12.0, 5.0), (36.0, 8.75), (60.0, 11.0)])
+  expect_reads(curve, :linear, [(-12.0, -4.0), (60.0, 11.0)])
+}
+
+test "easing a straight run at one key doesn't change the slope at its other" {
+  both = Marks { interpolation: :linear, eased: true }
+  curve = Table.of([key(0.0, 0.0), key(10.0, 10.0, both), key(20.0, 30.0), key(30.0, 32.0)])
+  expect_reads(curve, :cubic, [(5.0, 6.25), (15.0, 17.5), (25.0, 31.5)])
+}
+
+fn eased_cut() -> List<Keyframe<F64, F64>> {
+  [key(0.0, 0.0), key(10.0, 10.0, Marks { interpolation: :step, eased: true }), key(20.0, 30.0)]
+}
+
+test "a key can be eased and a step, in whatever order it's added or listed" {
+  order = each([0, 1, 2], [0, 2, 1], [1, 0, 2], [1, 2, 0], [2, 0, 1], [2, 1, 0])
+  keys = order.map(i => eased_cut()[i])
+  var added = Table<F64, F64>.new()
+  for k in keys { added.add(k.position, k.value, k.marks) }
+  expect_reads(each(added, Table.of(keys)), :linear, [(5.0, 6.25), (15.0, 10.0)])
+}
+
+test "marks outlast a refused edit, and go when they're cleared or their key is removed" {
+  var curve = Table.of(eased_cut())
+  expect curve.set_marks(each(15.0, F64.nan()), linear) fails :no_key
+  expect curve.add(10.0, 99.0, linear) fails :duplicate_position
+  expect curve.keys == eased_cut()
+
+  var cleared = copy curve
+  cleared.set_marks(10.0, Marks {})
+  expect curve.remove(10.0) == 10.0
+  curve.set(10.0, 10.0)
+  expect_reads(each(cleared, curve), :linear, [(5.0, 5.0), (15.0, 20.0)])
+}

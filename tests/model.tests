@@ -17,6 +17,7 @@ fn model_kind(points: [Point], i: Int, asked: Interpolation) -> Interpolation? {
 // The slope at point `i` of the cubic segment `own`, where `across` is the segment beyond the
 // point.
 fn model_slope(points: [Point], i: Int, own: Int, across: Int, asked: Interpolation) -> F64 {
+  if points[i].marks.eased { return 0.0 }
   kind = model_kind(points, across, asked)
   if kind is none | :step { return secant(points, own) }
   if secant(points, i - 1) * secant(points, i) <= 0.0 { return 0.0 }
@@ -32,13 +33,20 @@ fn model_slope(points: [Point], i: Int, own: Int, across: Int, asked: Interpolat
   (w1 + w2) / (w1 / secant(points, i - 1) + w2 / secant(points, i))
 }
 
+table model_fraction(t: F64, eases_earlier: Bool, eases_later: Bool) -> F64 {
+  _ | false | false => t
+  _ | true  | false => 2.0 * t * t - t * t * t
+  _ | false | true  => t + t * t - t * t * t
+  _ | true  | true  => 3.0 * t * t - 2.0 * t * t * t
+}
+
 // The points are in order, and there is at least one. Both ends extend.
 fn model_at(points: [Point], x: F64, interpolation: Interpolation) -> F64 {
   i = points.count(point => point.position <= x) - 1
   if i < 0 or i == points.size - 1 {
     end = max(i, 0)
     segment = max(end - 1, 0)
-    is_held = model_kind(points, segment, interpolation) is none | :step
+    is_held = points[end].marks.eased or model_kind(points, segment, interpolation) is none | :step
     slope = if is_held { 0.0 } else { secant(points, segment) }
     return points[end].value + slope * (x - points[end].position)
   }
@@ -49,7 +57,10 @@ fn model_at(points: [Point], x: F64, interpolation: Interpolation) -> F64 {
   t = (x - points[i].position) / width
   match model_kind(points, i, interpolation) else panic("x is in a segment") {
     :step => points[i].value
-    :linear => (1.0 - t) * points[i].value + t * points[i + 1].value
+    :linear => {
+      fraction = model_fraction(t, points[i].marks.eased, points[i + 1].marks.eased)
+      (1.0 - fraction) * points[i].value + fraction * points[i + 1].value
+    }
     :cubic => (2.0 * t * t * t - 3.0 * t * t + 1.0) * points[i].value
       + (t * t * t - 2.0 * t * t + t) * width * model_slope(points, i, i, i - 1, interpolation)
       + (3.0 * t * t - 2.0 * t * t * t) * points[i + 1].value
@@ -160,6 +171,20 @@ test "no value on one side of a cut changes a bit of a read on the other" (
       for interpolation in Interpolation.all {
         expect other.at(place, interpolation).bits() == curve.at(place, interpolation).bits()
       }
+    }
+  }
+}
+
+test "the curve is at rest on both sides of an eased key, unless it jumps there" (
+  rows: List<(u8, i8, Marks)>,
+) {
+  curve = table_of(marked_points_of(rows))
+  for i, key in curve.keys {
+    if not key.marks.eased { continue }
+    jumps = i > 0 and curve.keys[i - 1].marks.interpolation == :step
+    for interpolation in [Interpolation.linear, :cubic] {
+      expect curve.at(key.position + 1e-6, interpolation).is_near(key.value, 1e-8)
+      expect jumps or curve.at(key.position - 1e-6, interpolation).is_near(key.value, 1e-8)
     }
   }
 }

@@ -382,7 +382,7 @@ test "an end is extended as its segment is interpolated, whatever the read asks 
   expect curve.at(-2.0, :linear).number == -1.0
 }
 
-test "a cubic doesn't measure across a cut" {
+test "a cubic doesn't measure across a cut or an eased key" {
   var curve = Table<Mismeasured, F64>.new()
   broken = Mismeasured { place: 0, distance: F64.nan().bits() }
   curve.add(broken, 1.0)
@@ -392,6 +392,45 @@ test "a cubic doesn't measure across a cut" {
 
   inside = Mismeasured { place: 3, distance: 0 }
   expect curve.at(inside, :cubic) fails :invalid_distance
-  curve.set_marks(broken, Marks { interpolation: :step })
+  (position, marks) =
+    each((broken, Marks { interpolation: :step }), (curve.keys[1].position, eased))
+  curve.set_marks(position, marks)
   expect curve.at(inside, :cubic) == 2.0
+}
+
+const eased = Marks { eased: true }
+
+test "an angle eases by its blend, and holds at an eased end without needing components" {
+  both = bearings_marked(eased, eased)
+  expect both.at(5.0, :linear).degrees == 2.5 and both.at(10.0, :linear).degrees == 30.0
+  expect bearings_marked(eased).at(10.0, :linear).degrees == 20.0
+  expect bearings_marked(Marks {}, eased).at(10.0, :linear).degrees == 40.0
+  expect both.at(-5.0, :cubic).degrees == 350.0 and both.at(25.0, :cubic).degrees == 70.0
+}
+
+// The zoom is its only component, so only its blend moves the pan.
+data Lens { zoom: F64, pan: F64 }
+
+Lens is Value {
+  component_count = 1
+
+  fn blend(self, to: Lens, fraction: F64) -> Lens {
+    Lens {
+      zoom: keyframes.lerp(@zoom, to.zoom, fraction),
+      pan: keyframes.lerp(@pan, to.pan, fraction),
+    }
+  }
+
+  fn component(self, _index: Int) -> F64 { @zoom }
+  fn set_component(edit self, _index: Int, number: F64) { @zoom = number }
+}
+
+test "an eased cubic's components go by their slopes, and the rest by the eased fraction" {
+  var curve = Table<F64, Lens>.new()
+  curve.add(0.0, Lens { zoom: 0.0, pan: 0.0 }, eased)
+  curve.add(24.0, Lens { zoom: 8.0, pan: 80.0 })
+  curve.add(48.0, Lens { zoom: 10.0, pan: 90.0 })
+  (place, zoom, pan) = each((12.0, 3.6, 30.0), (36.0, 9.15, 85.0))
+  expect curve.at(place, :cubic).zoom.is_near(zoom, 1e-12)
+  expect curve.at(place, :cubic).pan.is_near(pan, 1e-12)
 }
