@@ -4,29 +4,36 @@
 // a straight line has a slope of 1. That keeps the arithmetic from overflowing for very large or
 // very small keys. The cubic never turns back as long as both of its slopes are from 0 to 3.
 
-// The slope at the first or last key, or beside a cut, which points straight at the other key.
-pub const end_slope = 1.0
+// The segment across one of a cubic's keys. Its width is divided by the cubic's own.
+pub data Neighbour { width: F64, is_linear: Bool }
 
-// The slope at a key where a segment meets another cubic. `near` is the number at that key, `far`
-// is at the segment's other end, and `outer` is at the other segment's. `outer_width` is the other
-// segment's width, divided by this one's.
-pub fn slope(outer: F64, near: F64, far: F64, outer_width: F64) -> F64 {
-  claim if outer_width >= 0.0 { 0.0 <= result <= 3.0 }
-
-  steepness = relative_steepness(outer, near, far, outer_width) else return 0.0
-
-  // A harmonic mean of the two segments' slopes, in which the narrower one counts for more.
-  share = 1.0 / (1.0 + outer_width)
-  3.0 / ((2.0 - share) + (1.0 + share) * steepness)
+// The slope at a key where no neighbour has a say. It's at rest if the key is eased. Otherwise the
+// key is at an end or beside a cut, and it points straight at the segment's other key.
+pub fn lone_slope(is_eased: Bool) -> F64 {
+  if is_eased { 0.0 } else { 1.0 }
 }
 
-// The slope where the other segment is a straight line. It's that line's, unless it would
-// overshoot.
-pub fn line_slope(outer: F64, near: F64, far: F64, outer_width: F64) -> F64 {
-  claim 0.0 <= result <= 3.0
+// The slope at a key where a segment meets another. `near` is the number at that key, `far` is at
+// the segment's other end, and `outer` is at the other segment's.
+pub fn slope(outer: F64, near: F64, far: F64, neighbour: Neighbour) -> F64 {
+  claim if neighbour.width >= 0.0 { 0.0 <= result <= 3.0 }
 
-  steepness = relative_steepness(outer, near, far, outer_width) else return 0.0
-  if steepness > 1.0 / 3.0 { 1.0 / steepness } else { 3.0 }
+  // Anything but a flat slope would overshoot at a peak, a trough or the edge of a plateau.
+  if not (outer < near < far or outer > near > far) { return 0.0 }
+
+  // How many times steeper this segment is than the other. It's NaN only if their widths and their
+  // heights both differ by more than an F64 can express, and a flat slope is always safe.
+  steepness = rise_ratio(outer, near, far) * neighbour.width
+  if steepness.is_nan() { return 0.0 }
+
+  // A line's own slope leaves no corner, but one over 3 would overshoot.
+  if neighbour.is_linear {
+    return if steepness > 1.0 / 3.0 { 1.0 / steepness } else { 3.0 }
+  }
+
+  // A harmonic mean of the two segments' slopes, in which the narrower one counts for more.
+  share = 1.0 / (1.0 + neighbour.width)
+  3.0 / ((2.0 - share) + (1.0 + share) * steepness)
 }
 
 // How much of its rise a segment has made, at a fraction of its width.
@@ -46,18 +53,7 @@ pub fn progress(fraction: F64, start_slope: F64, finish_slope: F64) -> F64 {
 // is at rest at an eased end, and as steep as a straight line at any other.
 pub fn ease(fraction: F64, eases_start: Bool, eases_finish: Bool) -> F64 {
   if not (eases_start or eases_finish) { return fraction }
-  progress(fraction, if eases_start { 0.0 } else { 1.0 }, if eases_finish { 0.0 } else { 1.0 })
-}
-
-// How many times steeper a segment is than the other, or none if the slope between them is flat.
-fn relative_steepness(outer: F64, near: F64, far: F64, outer_width: F64) -> F64? {
-  // Anything but a flat slope would overshoot at a peak, a trough or the edge of a plateau.
-  if not (outer < near < far or outer > near > far) { return none }
-
-  // It's NaN only if their widths and their heights both differ by more than an F64 can express,
-  // and a flat slope is always safe.
-  steepness = rise_ratio(outer, near, far) * outer_width
-  if steepness.is_nan() { none } else { steepness }
+  progress(fraction, lone_slope(eases_start), lone_slope(eases_finish))
 }
 
 fn rise_ratio(outer: F64, near: F64, far: F64) -> F64 {

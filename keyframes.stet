@@ -334,7 +334,7 @@ fn extended<V: Value>(from: V, to: V, fraction: F64, interpolation: Interpolatio
 }
 
 // The value at a position that's between the key at `index` and the next one.
-fn Table.between(self, index: Int, position: P, requested: Interpolation) -> V {
+inline fn Table.between(self, index: Int, position: P, requested: Interpolation) -> V {
   require 0 <= index < @keys.size - 1
 
   from = @keys[index]
@@ -357,7 +357,7 @@ fn Table.between(self, index: Int, position: P, requested: Interpolation) -> V {
 
 // Slopes depend only on the four nearest keys, and are worked out for each read. So there's nothing
 // for an edit to keep up to date, and nothing that could remember the order of the edits.
-fn Table.set_cubic_components(
+inline fn Table.set_cubic_components(
   self,
   edit value: V,
   index: Int,
@@ -368,47 +368,36 @@ fn Table.set_cubic_components(
 
   from = @keys[index]
   to = @keys[index + 1]
-  start_joint = if from.marks.eased { Joint.rest } else { @joint(index, index - 1, requested) }
-  finish_joint = if to.marks.eased { Joint.rest } else { @joint(index, index + 1, requested) }
+  before = if from.marks.eased { none } else { @neighbour(index - 1, index, requested) }
+  after = if to.marks.eased { none } else { @neighbour(index + 1, index, requested) }
 
   for component in 0..V.component_count {
     start = from.value.component(component)
     finish = to.value.component(component)
-    start_slope = @slope(start_joint, index - 1, component, start, finish)
-    finish_slope = @slope(finish_joint, index + 2, component, finish, start)
+
+    var start_slope = cubic.lone_slope(from.marks.eased)
+    var finish_slope = cubic.lone_slope(to.marks.eased)
+    if before is some(other) {
+      start_slope = cubic.slope(@keys[index - 1].value.component(component), start, finish, other)
+    }
+
+    if after is some(other) {
+      finish_slope = cubic.slope(@keys[index + 2].value.component(component), finish, start, other)
+    }
+
     progress = cubic.progress(fraction, start_slope, finish_slope)
     value.set_component(component, numbers.lerp(start, finish, progress))
   }
 }
 
-// What a cubic segment meets at one of its keys. A width is the other segment's, over its own.
-type Joint =
-  | rest        // An eased key, whatever is across it.
-  | end         // The end of the table, or a cut. Nothing beyond it may be looked at.
-  | line(F64)   // A linear segment.
-  | curve(F64)  // Another cubic.
+// The segment that starts at `index`, as the cubic that starts at `unit` sees it. A cut is no more
+// a neighbour than the table's end is, so nothing across it is measured or read.
+fn Table.neighbour(self, index: Int, unit: Int, requested: Interpolation) -> cubic.Neighbour? {
+  require 0 <= unit < @keys.size - 1
 
-// What the cubic segment that starts at `index` meets, on the side of the one that would start at
-// `outer`.
-fn Table.joint(self, index: Int, outer: Int, requested: Interpolation) -> Joint {
-  require 0 <= index < @keys.size - 1
-
-  if not @has_slope(outer, requested) { return :end }
-  width = @relative_width(outer, index)
-  if @keys[outer].interpolation_in(requested) == :linear { :line(width) } else { :curve(width) }
-}
-
-// One component's slope at a joint. `near` is its number there, `far` is its number at the cubic
-// segment's other key, and `outer` is the index of the key on the other side of the joint.
-fn Table.slope(self, joint: Joint, outer: Int, component: Int, near: F64, far: F64) -> F64 {
-  require joint is :rest | :end or 0 <= outer < @keys.size, 0 <= component < V.component_count
-
-  match joint {
-    :rest => 0.0
-    :end => cubic.end_slope
-    :line(width) => cubic.line_slope(@keys[outer].value.component(component), near, far, width)
-    :curve(width) => cubic.slope(@keys[outer].value.component(component), near, far, width)
-  }
+  if not @has_slope(index, requested) { return none }
+  is_linear = @keys[index].interpolation_in(requested) == :linear
+  cubic.Neighbour { width: @relative_width(index, unit), is_linear }
 }
 
 // The width of the segment that starts at `index`, divided by that of the one that starts at
