@@ -52,8 +52,21 @@ pub fn progress(fraction: F64, start_slope: F64, finish_slope: F64) -> F64 {
 // The fraction that a blend is given, at a fraction of a segment's width. It follows the cubic that
 // is at rest at an eased end, and as steep as a straight line at any other.
 pub fn ease(fraction: F64, eases_start: Bool, eases_finish: Bool) -> F64 {
+  claim if 0.0 <= fraction <= 1.0 {
+    0.0 <= result <= 1.0 and is_eased_share(result, fraction, eases_start, eases_finish)
+  }
+
   if not (eases_start or eases_finish) { return fraction }
   progress(fraction, lone_slope(eases_start), lone_slope(eases_finish))
+}
+
+pub spec fn is_eased_share(fraction: F64, t: F64, eases_earlier: Bool, eases_later: Bool) -> Bool {
+  match (eases_earlier, eases_later) {
+    (false, false) => fraction == t
+    (true, false) => (fraction - (2.0 * t * t - t * t * t)).abs() <= 1e-12
+    (false, true) => (fraction - (t + t * t - t * t * t)).abs() <= 1e-12
+    (true, true) => (fraction - (3.0 * t * t - 2.0 * t * t * t)).abs() <= 1e-12
+  }
 }
 
 fn rise_ratio(outer: F64, near: F64, far: F64) -> F64 {

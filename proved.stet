@@ -1,8 +1,9 @@
 // This file is only here for its proofs, and the package's users can't import it.
 
-part proofs/own_types, proofs/positions, proofs/success, proofs/values
+part proofs/cuts, proofs/own_types, proofs/positions, proofs/success, proofs/values
 
 import vectors { Vec2, Vec3, Vec4 }
+import ./cubic
 import ./demo/camera { Camera }
 import ./keyframes { Interpolation, Keyframe, Marks, Position, Table, Value }
 

@@ -63,19 +63,10 @@ pub fn blend_between_durations(curve: Table<Duration, Wild>, index: Size, time: 
   claim before Wild.blend(from, to, fraction) {
     identical(from, earlier.value)
       and identical(to, later.value)
-      and is_eased_share(fraction, share, earlier.marks.eased, later.marks.eased)
+      and cubic.is_eased_share(fraction, share, earlier.marks.eased, later.marks.eased)
   }
 
   curve.at(time, :linear)
-}
-
-spec fn is_eased_share(fraction: F64, t: F64, eases_earlier: Bool, eases_later: Bool) -> Bool {
-  match (eases_earlier, eases_later) {
-    (false, false) => fraction == t
-    (true, false) => (fraction - (2.0 * t * t - t * t * t)).abs() <= 1e-12
-    (false, true) => (fraction - (t + t * t - t * t * t)).abs() <= 1e-12
-    (true, true) => (fraction - (3.0 * t * t - 2.0 * t * t * t)).abs() <= 1e-12
-  }
 }
 
 // What's judged is the blend's answer once it's in range. One that isn't finite is an overflow.
