@@ -1,5 +1,5 @@
 // Reads a thermistor's calibration curve, and then plays a camera move.
-import keyframes { Keyframe, Table }
+import keyframes { Keyframe, Marks, Table }
 import vectors { vec3 }
 import ./camera { Camera }
 
@@ -23,13 +23,18 @@ fn show_calibration() {
 }
 
 fn show_camera_move() {
-  // The camera waits for its cue, and drifts on after its last key.
   var shot = Table<Duration, Camera>.new(before: :hold, after: :extend)
-  shot.add(1s, Camera { place: vec3(0.0, 2.0, 0.0), zoom: 1.0 })
-  shot.add(3s, Camera { place: vec3(8.0, 5.0, 1.0), zoom: 2.0 })
-  shot.add(6s, Camera { place: vec3(11.0, 2.0, 4.0), zoom: 2.0 })
 
-  for second in 0..=7 {
+  // The camera waits for its cue, starts gently, settles, and stays there until the cut.
+  settle_and_cut = Marks { interpolation: :step, eased: true }
+  shot.add(1s, Camera { place: vec3(0.0, 2.0, 0.0), zoom: 1.0 }, Marks { eased: true })
+  shot.add(4s, Camera { place: vec3(8.0, 5.0, 1.0), zoom: 3.0 }, settle_and_cut)
+
+  // The next shot is already moving, and drifts on after its last key.
+  shot.add(6s, Camera { place: vec3(11.0, 2.0, 4.0), zoom: 2.0 })
+  shot.add(8s, Camera { place: vec3(13.0, 0.0, 6.0), zoom: 2.0 })
+
+  for second in 0..=9 {
     view = shot.at(second * 1s, :cubic)
     place = [view.place.x, view.place.y, view.place.z].map(number => number.to_fixed(2))
     Console.print("{second}s: at {place.join(", ")}, zoom {view.zoom.to_fixed(2)}")
