@@ -104,11 +104,7 @@ pub fn Table.of(
   }
 
   // This comes before the sort, which a NaN would confuse.
-  for done, key in keys {
-    invariant all_valid(keys[..done])
-
-    check_key(key.position, key.value)
-  }
+  for key in keys { check_key(key.position, key.value) }
 
   var ordered = take keys
   ordered.sort_with((a, b) => a.position < b.position)
