@@ -1,29 +1,46 @@
 # Notes
 
 ## Open questions
-- Marks are read back from the keys, so `Keyframe` has a third field, with a default. Stet makes a
-  pattern name every field, so a program that takes a key apart as `Keyframe { position, value }`
-  has to add `..`, although programs were to compile unchanged. Is that acceptable? The other way is
-  to keep the marks out of `keys`, and then `Table.of(curve.keys)` would silently lose them.
+- What should a key that's outside the limits do? The ticket limits every read, but rules 1 and 2
+  say that a key reads back exactly and that the curve stays in its neighbours' range. The ticket
+  doesn't name those rules, so they win where they clash with it, as "Keys outside the limits" below
+  says. So such a table can return a number outside its limits. Should the limits win instead, or
+  should such a key, and limits that leave a key out, be refused?
 
 ## Rules that must always hold
-1. Reading at a key's position gives that key's value, bit for bit, whatever the marks.
+1. Reading at a key's position gives that key's value, bit for bit, whatever the marks or limits.
 2. Between two neighbouring keys, no number or numeric component leaves their range, even by a
-   rounding error, and whatever the marks are or the user's blend returns.
-3. The same keys, with the same marks, give the same curve, in whatever order they were added.
+   rounding error, and whatever the marks and limits are or the user's blend returns.
+3. The same keys, with the same marks and limits, give the same curve, in whatever order they were
+   added.
 4. Each end follows its own rule. One that refuses never gives a value, and one that extends carries
    on along the blend's own path, even if the blend would come back by another. It holds instead if
-   its segment is a step or its key is eased.
+   its segment is a step or its key is eased. The limits then apply to what the end gives.
 5. A lookup takes logarithmic time.
 6. No NaN or infinity gets into a table, or comes out of one, as a position or a numeric component.
    Nor does a value that its type calls invalid, and a blend is never given one.
 7. A key is never lost or overwritten by accident, and a refused edit changes nothing. No
    edit changes an end's rule. Replacing a value keeps the key's marks, and replacing the marks
-   keeps its value.
+   keeps its value. Only `set_limits` changes the limits, and it changes nothing else.
 8. Between keys, a blend gets a fraction from 0 to 1, whatever the positions' measure says.
 9. No value on one side of a cut's jump affects a read on the other side.
 10. A step read ignores all marks.
-11. A table with no marks gives the answers that it gave before there were marks, bit for bit.
+11. A table with no marks gives the answers that it gave before there were marks, bit for bit, if
+    it has no limits. One with no limits gives those that it gave before there were limits, as fast.
+12. A limit is a value that a key could have, and no component of the floor is above the ceiling's.
+13. A component that would be below the floor's or above the ceiling's gets that limit's number
+    exactly, except where that would break another of these rules. The rest of the value is as it
+    would be without limits.
+14. A read that would be within the limits anyway gives the same answer as without them, bit for
+    bit. One that fails without limits fails in the same way with them.
+
+## Keys outside the limits
+- Such a key is accepted, and so are limits that leave a key out. A read at it gives its value.
+- Between two keys, a component stops at the limit if that's in their range. If both keys are beyond
+  it, the component gets the number of the one that's nearer to the limit.
+- Between two keys, a step gives the earlier key's value. Any other answer would be out of range for
+  some later key, and rule 9 doesn't let a cut look at that key. By rule 10, a step read is the same.
+- Beyond an end, the limits always apply, even if the end holds.
 
 ## Other rules
 - 0.0 and -0.0 are the same position. `set` keeps the position that was there, and changes only the
@@ -50,3 +67,8 @@
   cubic's slope between them may be inexact. It still stays in range.
 - Just before an eased key, within about 1e-8 of the segment's width, the blend's fraction rounds to
   1. So a blend that holds still until 1 jumps that much early.
+- If stopping at a limit makes a value that its type calls invalid, the read fails with
+  `:invalid_value`, by rule 6.
+- `set_limits` reports an invalid limit before a floor that's above the ceiling.
+- A program that takes a key or a table apart, field by field, has to allow for new fields. Other
+  programs must compile unchanged.
