@@ -39,7 +39,7 @@
 - Between two keys, a component stops at the limit if that's in their range. If both keys are beyond
   it, the component gets the number of the one that's nearer to the limit.
 - Between two keys, a step gives the earlier key's value. Any other answer would be out of range for
-  some later key, and rule 9 doesn't let a cut look at that key. By rule 10, a step read is the same.
+  some later key, and rule 9 keeps a cut from looking at it. By rule 10, a step read is the same.
 - Beyond an end, the limits always apply, even if the end holds.
 
 ## Other rules

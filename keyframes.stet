@@ -29,6 +29,9 @@ pub type Extrapolation =
   | extend  // Continues the curve's slope. A step, an eased key and a lone key have none, so hold.
   | refuse  // Fails with `:before_start` or `:after_end`.
 
+// The numbers that a curve's components stop at. The rest of a limit's value has no effect.
+pub data Limits<V: Value> { floor: V?, ceiling: V? }
+
 // Why a key was refused.
 pub type KeyError = invalid_position | invalid_value | duplicate_position
 
@@ -47,6 +50,18 @@ pub type MarkError = | no_key
 
 MarkError is Shown {
   fn text(self) -> LogLine { "there's no key at that position" }
+}
+
+// Why limits were refused.
+pub type LimitError = invalid_limit | floor_above_ceiling
+
+LimitError is Shown {
+  fn text(self) -> LogLine {
+    match self {
+      :invalid_limit => "a limit must be finite and valid, as a key's value must"
+      :floor_above_ceiling => "a component of the floor is above the ceiling's"
+    }
+  }
 }
 
 // Why a table has no value to give.
@@ -79,15 +94,26 @@ pub type Table<P: Position, V: Value> {
   pub readonly keys: List<Keyframe<P, V>>,
   pub before: Extrapolation,
   pub after: Extrapolation,
+
+  // This is none if there's neither limit. It's boxed so that a value can hold a table of its own
+  // type.
+  pub readonly limits: Box<Limits<V>>? = none,
 }
   // The keys are in order of position, with no two at the same one.
   claim every i in 0..@keys.size {
     every j in 0..i { @keys[j].position < @keys[i].position }
   }
   claim all_valid(@keys)
+  claim if @limits is some(limits) {
+    (limits.floor is not none or limits.ceiling is not none)
+      and is_valid_limit(limits.floor)
+      and is_valid_limit(limits.ceiling)
+      and are_in_order(limits.floor, limits.ceiling)
+  }
 
 pub fn Table.new(before: Extrapolation = :refuse, after: Extrapolation = :refuse) -> Table<P, V> {
   claim result.keys.is_empty() and result.before == before and result.after == after
+  claim result.limits is none
 
   Table { keys: [], before, after }
 }
@@ -102,6 +128,8 @@ pub fn Table.of(
   claim if succeeds {
     is_permutation(result.keys, old keys) and result.before == before and result.after == after
   }
+
+  claim if succeeds { result.limits is none }
 
   // This comes before the sort, which a NaN would confuse.
   for key in keys { check_key(key.position, key.value) }
@@ -128,7 +156,7 @@ pub fn Table.add(edit self, take position: P, take value: V, marks: Marks = Mark
     identical(self, old self)
   }
 
-  claim @has_same_ends(old self)
+  claim @has_same_ends(old self) and identical(@limits, old @limits)
 
   check_key(position, value)
   index = @count_before(position)
@@ -155,7 +183,7 @@ pub fn Table.set(edit self, take position: P, take value: V) fails KeyError {
   claim if succeeds and not (old self).has_key(old position) { @has_exact_position(old position) }
   claim every key in old @keys { @has_marks(key.position, key.marks) }
   claim if succeeds and not (old self).has_key(old position) { @has_marks(old position, Marks {}) }
-  claim @has_same_ends(old self)
+  claim @has_same_ends(old self) and identical(@limits, old @limits)
 
   check_key(position, value)
   index = @count_before(position)
@@ -174,7 +202,7 @@ pub fn Table.set_marks(edit self, position: P, marks: Marks) fails MarkError {
     identical(@keys[i], if key.position == position { Keyframe { ..key, marks } } else { key })
   }
 
-  claim @has_same_ends(old self)
+  claim @has_same_ends(old self) and identical(@limits, old @limits)
 
   index = @count_before(position)
   if not @is_key_at(index, position) { fail :no_key }
@@ -190,12 +218,41 @@ pub fn Table.remove(edit self, position: P) -> V? {
 
   claim not @has_key(position)
   claim keeps_others(old @keys, @keys, position) and keeps_others(@keys, old @keys, position)
-  claim @has_same_ends(old self)
+  claim @has_same_ends(old self) and identical(@limits, old @limits)
 
   index = @count_before(position)
   if not @is_key_at(index, position) { return none }
   @keys.remove(index).value
 }
+
+// Replaces both limits, so one that's left out is cleared.
+pub fn Table.set_limits(edit self, take floor: V? = none, take ceiling: V? = none)
+    fails LimitError {
+  spec are_valid = is_valid_limit(old floor) and is_valid_limit(old ceiling)
+
+  claim (fails :invalid_limit) == not are_valid
+  claim (fails :floor_above_ceiling) == (are_valid and not are_in_order(old floor, old ceiling))
+  claim if succeeds {
+    identical(@floor(), old floor) and identical(@ceiling(), old ceiling)
+  } else {
+    identical(self, old self)
+  }
+
+  claim identical(@keys, old @keys) and @has_same_ends(old self)
+
+  if floor is some(low) and not can_be_stored(low) { fail :invalid_limit }
+  if ceiling is some(high) and not can_be_stored(high) { fail :invalid_limit }
+  if floor is some(low) and ceiling is some(high) {
+    for index in 0..V.component_count {
+      if low.component(index) > high.component(index) { fail :floor_above_ceiling }
+    }
+  }
+
+  @limits = if floor is none and ceiling is none { none } else { Box.of(Limits { floor, ceiling }) }
+}
+
+pub fn Table.floor(self) -> V? { @limits?.floor }
+pub fn Table.ceiling(self) -> V? { @limits?.ceiling }
 
 // Reads the curve at any position, in O(log n) time. A segment follows `interpolation` unless its
 // key has one of its own, but a step read ignores all marks.
@@ -424,7 +481,11 @@ fn ratio<P: Position>(start: P, end: P, unit_start: P, unit_end: P) -> F64 {
 
 fn check_key<P: Position, V: Value>(position: P, value: V) fails KeyError {
   if not can_have_key(position) { fail :invalid_position }
-  if not (has_finite_components(value) and value.is_valid_in_table()) { fail :invalid_value }
+  if not can_be_stored(value) { fail :invalid_value }
+}
+
+fn can_be_stored<V: Value>(value: V) -> Bool {
+  has_finite_components(value) and value.is_valid_in_table()
 }
 
 // How many keys come before a position, which is the index that a key there has or would have. The
@@ -505,6 +566,18 @@ spec fn Table.is_read_from(self, index: Int, position: P) -> Bool {
 
 spec fn Table.has_same_ends(self, other: Table<P, V>) -> Bool {
   @before == other.before and @after == other.after
+}
+
+spec fn is_valid_limit<V: Value>(limit: V?) -> Bool {
+  if limit is some(value) { is_valid_value(value) } else { true }
+}
+
+spec fn are_in_order<V: Value>(floor: V?, ceiling: V?) -> Bool {
+  every index in 0..V.component_count {
+    if floor is some(low) and ceiling is some(high) {
+      low.component(index) <= high.component(index)
+    }
+  }
 }
 
 // Every key of one list is in the other, unless it's at the position that was edited.

@@ -46,7 +46,13 @@ test "a key that isn't finite is refused, and changes nothing" {
 
 // With so few positions, steps often meet at the same one.
 type Frame = Int where -3 <= it <= 3
-type Edit = add(Frame, i8, Marks) | set(Frame, i8) | set_marks(Frame, Marks) | remove(Frame)
+
+type Edit =
+  | add(Frame, i8, Marks)
+  | set(Frame, i8)
+  | set_marks(Frame, Marks)
+  | remove(Frame)
+  | set_limits(i8?, i8?)
 
 test "edits agree with a Map, and leave the ends' rules alone" (
   edits: List<Edit>,
@@ -55,6 +61,7 @@ test "edits agree with a Map, and leave the ends' rules alone" (
 ) {
   var curve = Table<Int, F64>.new(before, after), model = Map<Int, F64>()
   var marks_of = Map<Int, Marks>()
+  var limits: (F64?, F64?) = (none, none)
   for step in edits {
     match step {
       :add(frame, value, marks) if model.has(frame) => {
@@ -76,12 +83,20 @@ test "edits agree with a Map, and leave the ends' rules alone" (
       }
       :set_marks(frame, marks) => expect curve.set_marks(frame, marks) fails :no_key
       :remove(frame) => expect curve.remove(frame) == model.swap_remove(frame)
+      :set_limits(some(floor), some(ceiling)) if floor > ceiling => {
+        expect curve.set_limits(F64(floor), F64(ceiling)) fails :floor_above_ceiling
+      }
+      :set_limits(floor, ceiling) => {
+        limits = (floor.map(n => F64(n)), ceiling.map(n => F64(n)))
+        curve.set_limits(limits.0, limits.1)
+      }
     }
 
     expect curve.keys.map(key => key.position) == model.keys().sorted()
     expect curve.keys.all(key => model.get(key.position) == key.value)
     expect curve.keys.all(key => marks_of.get(key.position) == key.marks)
     expect curve.before == before and curve.after == after
+    expect (curve.floor(), curve.ceiling()) == limits
   }
 }
 

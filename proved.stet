@@ -7,10 +7,11 @@ import ./cubic
 import ./demo/camera { Camera }
 import ./keyframes { Interpolation, Keyframe, Marks, Position, Table, Value }
 
-// Two tables that hold the same keys, in any order, are the same in every bit. A read depends on
-// nothing else, so they give the same curve.
+// Two tables that hold the same keys, in any order, and have the same ends and limits, are the same
+// in every bit. A read depends on nothing else, so they give the same curve.
 proof fn same_keys_same_table<P: Position, V: Value>(a: Table<P, V>, b: Table<P, V>) {
   require is_permutation(a.keys, b.keys), a.before == b.before, a.after == b.after
+  require identical(a.limits, b.limits)
 
   claim identical(a, b)
 
@@ -44,6 +45,7 @@ fn use_in_every_way<P: Position, V: Value>(position: P, value: V) {
   curve.add(position, value)
   curve.set(position, value)
   curve.set_marks(position, Marks { eased: true })
+  curve.set_limits(value, value)
   _ = curve.at(position, :cubic)
   _ = curve.remove(position)
   _ = order_is_forgotten(curve.keys, curve.keys)
