@@ -256,6 +256,9 @@ pub fn Table.ceiling(self) -> V? { @limits?.ceiling }
 
 // Reads the curve at any position, in O(log n) time. A segment follows `interpolation` unless its
 // key has one of its own, but a step read ignores all marks.
+//
+// A component that would be beyond a limit stops at it. A read that fails without limits fails in
+// the same way with them, even if it's only too large for its type.
 pub fn Table.at(self, position: P, interpolation: Interpolation) -> V fails ReadError {
   // A record that holds a NaN isn't equal to itself, but its other fields can still put it in
   // order.
@@ -279,7 +282,7 @@ pub fn Table.at(self, position: P, interpolation: Interpolation) -> V fails Read
     starts_flat = is_flat or first.marks.eased or first.marks.interpolation == :step
     (if @before == :refuse { fails :before_start })
       and (if @before == :hold or (@before == :extend and starts_flat) {
-        succeeds and identical(result, first.value)
+        if @is_within_limits(first.value) { succeeds and identical(result, first.value) }
       })
   }
 
@@ -287,7 +290,7 @@ pub fn Table.at(self, position: P, interpolation: Interpolation) -> V fails Read
     ends_flat = is_flat or last.marks.eased or @keys[@keys.size - 2].marks.interpolation == :step
     (if @after == :refuse { fails :after_end })
       and (if @after == :hold or (@after == :extend and ends_flat) {
-        succeeds and identical(result, last.value)
+        if @is_within_limits(last.value) { succeeds and identical(result, last.value) }
       })
   }
 
@@ -317,9 +320,9 @@ pub fn Table.at(self, position: P, interpolation: Interpolation) -> V fails Read
   if @is_key_at(index, position) { return @keys[index].value }
 
   (if index == 0 {
-    @before_start(position, interpolation)
+    @limited(@before_start(position, interpolation))
   } else if index == @keys.size {
-    @after_end(position, interpolation)
+    @limited(@after_end(position, interpolation))
   } else {
     @between(index - 1, position, interpolation)
   }) catch Overflow(_) {
@@ -365,6 +368,33 @@ fn Table.after_end(self, position: P, requested: Interpolation) -> V {
     }
     :hold | :extend => last.value
   }
+}
+
+// What an end gives, once it's within the limits. They come after all the other work of a read, so
+// they can't hide a failure or steer a blend.
+fn Table.limited(self, take value: V) -> V {
+  if @stop_at_limits(edit value) { check_blended(value) }
+  value
+}
+
+// Gives each component that's beyond a limit that limit's number, and returns whether there was
+// one.
+fn Table.stop_at_limits(self, edit value: V) -> Bool {
+  limits = @limits else return false
+
+  var has_stopped = false
+  for index in 0..V.component_count {
+    number = value.component(index)
+    if limits.floor is some(floor) and number < floor.component(index) {
+      value.set_component(index, floor.component(index))
+      has_stopped = true
+    } else if limits.ceiling is some(ceiling) and number > ceiling.component(index) {
+      value.set_component(index, ceiling.component(index))
+      has_stopped = true
+    }
+  }
+
+  has_stopped
 }
 
 // Whether there's a segment that starts at `index`, and it isn't a step.
@@ -578,6 +608,10 @@ spec fn are_in_order<V: Value>(floor: V?, ceiling: V?) -> Bool {
       low.component(index) <= high.component(index)
     }
   }
+}
+
+spec fn Table.is_within_limits(self, value: V) -> Bool {
+  are_in_order(@floor(), value) and are_in_order(value, @ceiling())
 }
 
 // Every key of one list is in the other, unless it's at the position that was edited.

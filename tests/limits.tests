@@ -1,5 +1,5 @@
 // Tables that have a floor or a ceiling. These tests see only what a user would.
-import keyframes { Interpolation, Keyframe, LimitError, Marks, Table, Value }
+import keyframes { Extrapolation, Interpolation, Keyframe, LimitError, Marks, Table, Value }
 import vectors { vec2 }
 
 fn extending<V: Value>(pairs: [(F64, V)]) -> Table<F64, V> {
@@ -39,27 +39,27 @@ test "every component of the floor is compared with the ceiling's" {
   expect curve.set_limits(floor, vec2(2.0, 2.0)) succeeds
 }
 
-// Its ends are its components, and have to be in order.
-data Span { start: F64, end: F64 }
+// Two components, which can't be equal.
+data Pair { a: F64, b: F64 }
 
-Span is Value {
+Pair is Value {
   component_count = 2
 
-  fn blend(self, to: Span, fraction: F64) -> Span { keyframes.blend_components(self, to, fraction) }
-  fn is_valid_in_table(self) -> Bool { @start <= @end }
-  fn component(self, index: Int) -> F64 { [@start, @end][index] }
+  fn blend(self, to: Pair, fraction: F64) -> Pair { keyframes.blend_components(self, to, fraction) }
+  fn is_valid_in_table(self) -> Bool { @a != @b }
+  fn component(self, index: Int) -> F64 { [@a, @b][index] }
 
   fn set_component(edit self, index: Int, number: F64) {
-    if index == 0 { @start = number } else { @end = number }
+    if index == 0 { @a = number } else { @b = number }
   }
 }
 
-fn span(start: F64, end: F64) -> Span { Span { start, end } }
+fn pair(a: F64, b: F64) -> Pair { Pair { a, b } }
 
 test "a limit has to pass its type's check" {
-  var curve = Table<F64, Span>.new()
-  expect curve.set_limits(floor: span(2.0, 1.0)) fails :invalid_limit
-  expect curve.set_limits(ceiling: span(2.0, 1.0)) fails :invalid_limit
+  var curve = Table<F64, Pair>.new()
+  expect curve.set_limits(floor: pair(1.0, 1.0)) fails :invalid_limit
+  expect curve.set_limits(ceiling: pair(1.0, 1.0)) fails :invalid_limit
   expect curve.floor() is none and curve.ceiling() is none
 }
 
@@ -83,4 +83,107 @@ test "clearing both limits leaves a table equal to one that never had any" {
   expect curve != blank
   curve.set_limits()
   expect curve == blank
+}
+
+fn humidity() -> Table<F64, F64> {
+  var curve = extending([(200.0, 10.0), (800.0, 90.0)])
+  curve.set_limits(0.0, 100.0)
+  curve
+}
+
+test "an end that extends stops at the floor or the ceiling" {
+  curve = humidity()
+  interpolation = each(Interpolation.linear, Interpolation.cubic)
+  expect curve.at(50.0, interpolation) == 0.0 and curve.at(950.0, interpolation) == 100.0
+  for (position, value) in [(155.0, 4.0), (500.0, 50.0), (845.0, 96.0)] {
+    expect curve.at(position, interpolation).is_near(value, 1e-12)
+  }
+
+  expect curve.at(50.0, :step) == 10.0 and curve.at(950.0, :step) == 90.0
+}
+
+test "either limit can be cleared" {
+  var curve = humidity()
+  curve.set_limits(ceiling: 100.0)
+  expect curve.floor() is none and curve.ceiling() == 100.0
+  expect curve.at(50.0, :linear).is_near(-10.0, 1e-12) and curve.at(950.0, :linear) == 100.0
+
+  curve.set_limits(floor: 0.0)
+  expect curve.floor() == 0.0 and curve.ceiling() is none
+  expect curve.at(50.0, :linear) == 0.0 and curve.at(950.0, :linear).is_near(110.0, 1e-12)
+
+  curve.set_limits(none, none)
+  expect curve.floor() is none and curve.ceiling() is none
+  expect curve.at(50.0, :linear).is_near(-10.0, 1e-12)
+  expect curve.at(950.0, :linear).is_near(110.0, 1e-12)
+}
+
+test "each component stops by itself" {
+  var curve = extending([(0.0, vec2(0.0, 4.0)), (10.0, vec2(10.0, 2.0))])
+  curve.set_limits(vec2(-100.0, 0.0), vec2(25.0, 100.0))
+  interpolation = each(Interpolation.linear, Interpolation.cubic)
+  inside = curve.at(15.0, interpolation)
+  expect inside.x.is_near(15.0, 1e-12) and inside.y.is_near(1.0, 1e-12)
+  on_floor = curve.at(22.0, interpolation)
+  expect on_floor.x.is_near(22.0, 1e-12) and on_floor.y == 0.0
+  expect curve.at(30.0, interpolation) == vec2(25.0, 0.0)
+}
+
+test "limits outlast other edits, and don't rescue a read that's too far or refused" {
+  var curve = humidity()
+  curve.add(500.0, 50.0)
+  curve.set(500.0, 60.0)
+  curve.set_marks(200.0, Marks { eased: true })
+  expect curve.remove(800.0) == 90.0
+  expect curve.at(50.0, :linear) == 10.0
+  expect curve.at(680.0, :linear).is_near(90.0, 1e-12)
+  expect curve.at(950.0, :linear) == 100.0
+  expect curve.at(F64.infinity(), :linear) fails :invalid_distance
+
+  curve.after = :refuse
+  expect curve.at(each(680.0, 950.0), :linear) fails :after_end
+}
+
+test "a value that's too large for its type still fails" {
+  var bytes = extending<u8>([(0.0, 100), (10.0, 200)])
+  bytes.set_limits(ceiling: 240)
+  expect bytes.at(13.0, :linear) == 230 and bytes.at(15.0, :linear) == 240
+  expect bytes.at(20.0, :linear) fails :overflow
+  expect humidity().at(F64.max_value(), :linear) == 100.0
+
+  var steep = extending([(0.0, 0.0), (1.0, 1e300)])
+  steep.set_limits(0.0, 1e300)
+  expect steep.at(
+    each(-1e10, 1e10),
+    each(Interpolation.linear, Interpolation.cubic),
+  ) fails :overflow
+}
+
+test "a value has to be valid both before and after it stops at a limit" {
+  var curve = extending([(0.0, pair(0.0, 4.0)), (1.0, pair(2.0, 5.0))])
+  expect curve.at(3.0, :linear) == pair(6.0, 7.0)
+  curve.set_limits(ceiling: pair(99.0, 6.0))
+  expect curve.at(2.5, :linear) == pair(5.0, 6.0)
+  expect curve.at(3.0, :linear) fails :invalid_value
+
+  // Without limits, both components would be 8.
+  expect curve.at(4.0, :linear) fails :invalid_value
+}
+
+test "a zero that's at a limit keeps its sign, and a number beyond it gets the limit's" {
+  zero = each(0.0, -0.0)
+  var curve = extending([(0.0, zero), (1.0, 1.0)])
+  curve.set_limits(floor: -zero)
+  expect curve.at(-1.0, :step).bits() == zero.bits()
+  expect curve.at(-1.0, :linear).bits() == (-zero).bits()
+}
+
+test "an end that holds a key outside the limits stops at them" {
+  rule = each(Extrapolation.hold, Extrapolation.extend)
+  var curve = Table<F64, F64>.new(before: rule, after: rule)
+  curve.set_limits(0.0, 100.0)
+  curve.add(0.0, -20.0, Marks { eased: true })
+  curve.add(10.0, 120.0, Marks { eased: true })
+  interpolation = each(Interpolation.all)
+  expect curve.at(-1.0, interpolation) == 0.0 and curve.at(11.0, interpolation) == 100.0
 }

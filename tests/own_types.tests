@@ -434,3 +434,21 @@ test "an eased cubic's components go by their slopes, and the rest by the eased 
   expect curve.at(place, :cubic).zoom.is_near(zoom, 1e-12)
   expect curve.at(place, :cubic).pan.is_near(pan, 1e-12)
 }
+
+test "limits stop a component, and leave the rest of the value to the blend" {
+  var curve = Table<F64, Lens>.new(before: :extend, after: :extend)
+  curve.add(0.0, Lens { zoom: 4.0, pan: 0.0 })
+  curve.add(10.0, Lens { zoom: 2.0, pan: 10.0 })
+
+  // The pan isn't a component, so the floor's can be above the ceiling's.
+  curve.set_limits(Lens { zoom: 1.0, pan: 500.0 }, each<Lens?>(none, Lens { zoom: 9.0, pan: 0.0 }))
+  interpolation = each(Interpolation.linear, Interpolation.cubic)
+  expect curve.at(20.0, interpolation) == Lens { zoom: 1.0, pan: 20.0 }
+}
+
+test "limits do nothing for a type with no components" {
+  var curve = bearings_marked(Marks {})
+  curve.set_limits(Bearing { degrees: 200.0 }, Bearing { degrees: 100.0 })
+  expect [-5.0, 10.0, 25.0].map(place => curve.at(place, :linear).degrees) == [330.0, 30.0, 90.0]
+  expect curve.at(25.0, :cubic) fails :no_components
+}
