@@ -257,8 +257,10 @@ pub fn Table.ceiling(self) -> V? { @limits?.ceiling }
 // Reads the curve at any position, in O(log n) time. A segment follows `interpolation` unless its
 // key has one of its own, but a step read ignores all marks.
 //
-// A component that would be beyond a limit stops at it. A read that fails without limits fails in
-// the same way with them, even if it's only too large for its type.
+// A component that would be beyond a limit stops at it. But a key that's outside the limits still
+// reads back exactly, as does a step from it to the next key, and a read between two keys stays in
+// their range. A read that fails without limits fails in the same way with them, even if it's only
+// too large for its type.
 pub fn Table.at(self, position: P, interpolation: Interpolation) -> V fails ReadError {
   // A record that holds a NaN isn't equal to itself, but its other fields can still put it in
   // order.
@@ -423,6 +425,8 @@ inline fn Table.between(self, index: Int, position: P, requested: Interpolation)
   from = @keys[index]
   to = @keys[index + 1]
   interpolation = from.interpolation_in(requested)
+
+  // Limits can't apply here. Any other value might be out of range, and a cut mustn't look to see.
   if interpolation == :step { return from.value }
   check_components<V>(interpolation)
 
@@ -435,6 +439,13 @@ inline fn Table.between(self, index: Int, position: P, requested: Interpolation)
 
   confine(edit value, from.value, to.value)
   check_blended(value)
+
+  // If both keys are beyond a limit, their range wins.
+  if @stop_at_limits(edit value) {
+    confine(edit value, from.value, to.value)
+    check_blended(value)
+  }
+
   value
 }
 

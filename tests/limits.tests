@@ -187,3 +187,44 @@ test "an end that holds a key outside the limits stops at them" {
   interpolation = each(Interpolation.all)
   expect curve.at(-1.0, interpolation) == 0.0 and curve.at(11.0, interpolation) == 100.0
 }
+
+// It rises through the ceiling, and then falls through the floor.
+fn out_of_bounds() -> Table<F64, F64> {
+  var curve = extending([(0.0, 80.0), (10.0, 120.0), (20.0, 140.0), (30.0, -20.0), (40.0, -60.0)])
+  curve.set_limits(0.0, 100.0)
+  curve
+}
+
+test "a key that's outside the limits still reads back exactly" {
+  curve = out_of_bounds()
+  key = curve.keys[each(0..5)]
+  expect curve.at(key.position, each(Interpolation.all)) == key.value
+}
+
+test "between keys, a component stops at a limit that's in their range" {
+  curve = out_of_bounds()
+  expect curve.at(2.5, :linear) == 90.0
+  interpolation = each(Interpolation.linear, Interpolation.cubic)
+  expect [9.0, 21.0, 29.9].map(place => curve.at(place, interpolation)) == [100.0, 100.0, 0.0]
+}
+
+test "between two keys that are beyond a limit, it comes as near as their range allows" {
+  interpolation = each(Interpolation.linear, Interpolation.cubic)
+  expect [15.0, 35.0].map(place => out_of_bounds().at(place, interpolation)) == [120.0, -20.0]
+}
+
+test "a step between keys keeps the earlier one's value, whatever the later one is" {
+  var curve = out_of_bounds()
+  curve.set(30.0, each(-20.0, 50.0, 120.0, 140.0, 200.0))
+  expect curve.at(25.0, :step) == 140.0
+  curve.set_marks(20.0, Marks { interpolation: :step })
+  expect curve.at(25.0, each(Interpolation.all)) == 140.0
+}
+
+test "between keys too, a value has to be valid both before and after it stops" {
+  var curve = extending([(0.0, pair(0.0, 4.0)), (8.0, pair(16.0, 12.0))])
+  curve.set_limits(ceiling: pair(99.0, 6.0))
+  interpolation = each(Interpolation.linear, Interpolation.cubic)
+  expect curve.at(6.0, interpolation) == pair(12.0, 6.0)
+  expect curve.at(each(3.0, 4.0), interpolation) fails :invalid_value
+}

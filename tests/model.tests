@@ -158,9 +158,15 @@ test "no value on one side of a cut changes a bit of a read on the other" (
   rows: List<(u8, i8, Marks)>,
   changed: u8,
   value: i8,
+  a: i8?,
+  b: i8?,
 ) {
   if rows.is_empty() { return }
-  curve = table_of(marked_points_of(rows))
+  free = table_of(marked_points_of(rows))
+  for curve in [free, with_limits(free, a, b)] { expect_cuts_hide(curve, changed, value) }
+}
+
+fn expect_cuts_hide(curve: Table<F64, F64>, changed: u8, value: i8) {
   moved = curve.keys[Int(changed) % curve.keys.size].position
   var other = copy curve
   other.set(moved, F64(value))
@@ -185,6 +191,57 @@ test "the curve is at rest on both sides of an eased key, unless it jumps there"
     for interpolation in [Interpolation.linear, :cubic] {
       expect curve.at(key.position + 1e-6, interpolation).is_near(key.value, 1e-8)
       expect jumps or curve.at(key.position - 1e-6, interpolation).is_near(key.value, 1e-8)
+    }
+  }
+}
+
+// What limits make of `plain`, which is a read at x without them.
+fn model_limited(
+  points: [Point],
+  x: F64,
+  interpolation: Interpolation,
+  plain: F64,
+  floor: F64?,
+  ceiling: F64?,
+) -> F64 {
+  stopped = plain.clamp(floor else -F64.infinity(), ceiling else F64.infinity())
+  i = points.count(point => point.position <= x) - 1
+  if i >= 0 and points[i].position == x { return plain }
+  match model_kind(points, i, interpolation) {
+    none => stopped
+    :step => plain
+    :linear | :cubic => {
+      (a, b) = (points[i].value, points[i + 1].value)
+      stopped.clamp(min(a, b), max(a, b))
+    }
+  }
+}
+
+// Either limit may be missing, and the keys are often outside them.
+fn with_limits(take curve: Table<F64, F64>, a: i8?, b: i8?) -> Table<F64, F64> {
+  (floor, ceiling) = if a is some(x) and b is some(y) and x > y { (b, a) } else { (a, b) }
+  curve.set_limits(floor.map(n => F64(n)), ceiling.map(n => F64(n)))
+  curve
+}
+
+test "a table with limits agrees with the model, to the last bit" (
+  rows: List<(u8, i8, Marks)>,
+  a: i8?,
+  b: i8?,
+  holds_before: Bool,
+  holds_after: Bool,
+) {
+  if rows.is_empty() { return }
+  var free = table_of(marked_points_of(rows))
+  if holds_before { free.before = :hold }
+  if holds_after { free.after = :hold }
+  curve = with_limits(free, a, b)
+  for interpolation in Interpolation.all {
+    for place in marked_places {
+      plain = free.at(place, interpolation)
+      expected =
+        model_limited(free.keys, place, interpolation, plain, curve.floor(), curve.ceiling())
+      expect curve.at(place, interpolation).bits() == expected.bits()
     }
   }
 }
