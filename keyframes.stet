@@ -4,6 +4,7 @@ pub module
 
 part position, value
 
+import hint
 import type_parts { Array }
 import vectors { Vec2, Vec3, Vec4 }
 import ./cubic
@@ -321,15 +322,56 @@ pub fn Table.at(self, position: P, interpolation: Interpolation) -> V fails Read
   index = @count_before(position)
   if @is_key_at(index, position) { return @keys[index].value }
 
-  (if index == 0 {
-    @limited(@before_start(position, interpolation))
+  value = (if index == 0 {
+    @before_start(position, interpolation)
   } else if index == @keys.size {
-    @limited(@after_end(position, interpolation))
+    @after_end(position, interpolation)
   } else {
     @between(index - 1, position, interpolation)
   }) catch Overflow(_) {
     fail :overflow
   }
+
+  // The limits come last, so that they can't hide a failure or steer a blend.
+  if @limits is none { return value }
+  @limited(value, index, interpolation) catch Overflow(_) { fail :overflow }
+}
+
+// What the limits make of a value that was read after `index` keys, and isn't at a key.
+fn Table.limited(self, take value: V, index: Size, requested: Interpolation) -> V {
+  hint.no_inline()  // Inlined, this would slow the reads of a table that has no limits.
+
+  // Any other value might be out of a step's range, and a cut mustn't look across to see.
+  is_between_keys = 0 < index < @keys.size
+  if is_between_keys and not @has_slope(index - 1, requested) { return value }
+  if not @stop_at_limits(edit value) { return value }
+
+  // If both keys are beyond a limit, their range wins.
+  if is_between_keys {
+    confine(edit value, @keys[index - 1].value, @keys[index].value)
+  }
+
+  check_blended(value)
+  value
+}
+
+// Gives each component that's beyond a limit that limit's number. Returns whether there was one.
+fn Table.stop_at_limits(self, edit value: V) -> Bool {
+  limits = @limits else return false
+
+  var has_stopped = false
+  for index in 0..V.component_count {
+    number = value.component(index)
+    if limits.floor is some(floor) and number < floor.component(index) {
+      value.set_component(index, floor.component(index))
+      has_stopped = true
+    } else if limits.ceiling is some(ceiling) and number > ceiling.component(index) {
+      value.set_component(index, ceiling.component(index))
+      has_stopped = true
+    }
+  }
+
+  has_stopped
 }
 
 // How a read follows the segment that starts at this key.
@@ -372,33 +414,6 @@ fn Table.after_end(self, position: P, requested: Interpolation) -> V {
   }
 }
 
-// What an end gives, once it's within the limits. They come after all the other work of a read, so
-// they can't hide a failure or steer a blend.
-fn Table.limited(self, take value: V) -> V {
-  if @stop_at_limits(edit value) { check_blended(value) }
-  value
-}
-
-// Gives each component that's beyond a limit that limit's number, and returns whether there was
-// one.
-fn Table.stop_at_limits(self, edit value: V) -> Bool {
-  limits = @limits else return false
-
-  var has_stopped = false
-  for index in 0..V.component_count {
-    number = value.component(index)
-    if limits.floor is some(floor) and number < floor.component(index) {
-      value.set_component(index, floor.component(index))
-      has_stopped = true
-    } else if limits.ceiling is some(ceiling) and number > ceiling.component(index) {
-      value.set_component(index, ceiling.component(index))
-      has_stopped = true
-    }
-  }
-
-  has_stopped
-}
-
 // Whether there's a segment that starts at `index`, and it isn't a step.
 fn Table.has_slope(self, index: Int, requested: Interpolation) -> Bool {
   0 <= index < @keys.size - 1 and @keys[index].interpolation_in(requested) != :step
@@ -425,8 +440,6 @@ inline fn Table.between(self, index: Int, position: P, requested: Interpolation)
   from = @keys[index]
   to = @keys[index + 1]
   interpolation = from.interpolation_in(requested)
-
-  // Limits can't apply here. Any other value might be out of range, and a cut mustn't look to see.
   if interpolation == :step { return from.value }
   check_components<V>(interpolation)
 
@@ -439,13 +452,6 @@ inline fn Table.between(self, index: Int, position: P, requested: Interpolation)
 
   confine(edit value, from.value, to.value)
   check_blended(value)
-
-  // If both keys are beyond a limit, their range wins.
-  if @stop_at_limits(edit value) {
-    confine(edit value, from.value, to.value)
-    check_blended(value)
-  }
-
   value
 }
 

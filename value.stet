@@ -88,10 +88,12 @@ Text is Value {
   fn blend(self, _to: Text, _fraction: F64) -> Text { self }
 }
 
+// An array's blend, a vector's and `confine` are inline because a call of one slows a read by a
+// tenth or more.
 Array<T: Value, n> is Value {
   component_count = n * T.component_count
 
-  fn blend(self, to: [T; n], fraction: F64) -> [T; n] {
+  inline fn blend(self, to: [T; n], fraction: F64) -> [T; n] {
     var items = copy self
     for i in 0..n { items[i] = self[i].blend(to[i], fraction) }
     items
@@ -113,7 +115,7 @@ Array<T: Value, n> is Value {
 Vec2<T: Float + Value> is Value {
   component_count = 2 * T.component_count
 
-  fn blend(self, to: Vec2<T>, fraction: F64) -> Vec2<T> {
+  inline fn blend(self, to: Vec2<T>, fraction: F64) -> Vec2<T> {
     [x, y] = [@x, @y].blend([to.x, to.y], fraction)
     Vec2 { x, y }
   }
@@ -131,7 +133,7 @@ Vec2<T: Float + Value> is Value {
 Vec3<T: Float + Value> is Value {
   component_count = 3 * T.component_count
 
-  fn blend(self, to: Vec3<T>, fraction: F64) -> Vec3<T> {
+  inline fn blend(self, to: Vec3<T>, fraction: F64) -> Vec3<T> {
     [x, y, z] = [@x, @y, @z].blend([to.x, to.y, to.z], fraction)
     Vec3 { x, y, z }
   }
@@ -149,7 +151,7 @@ Vec3<T: Float + Value> is Value {
 Vec4<T: Float + Value> is Value {
   component_count = 4 * T.component_count
 
-  fn blend(self, to: Vec4<T>, fraction: F64) -> Vec4<T> {
+  inline fn blend(self, to: Vec4<T>, fraction: F64) -> Vec4<T> {
     [x, y, z, w] = [@x, @y, @z, @w].blend([to.x, to.y, to.z, to.w], fraction)
     Vec4 { x, y, z, w }
   }
@@ -214,7 +216,7 @@ fn set_straight<V: Value>(edit value: V, from: V, to: V, fraction: F64) fails Ov
 
 // Pulls each component of a value into the range that it has in two others. An infinity or a NaN
 // isn't a rounding error, and so is refused instead.
-fn confine<V: Value>(edit value: V, a: V, b: V) fails Overflow {
+inline fn confine<V: Value>(edit value: V, a: V, b: V) fails Overflow {
   claim if succeeds and all_finite(a) and all_finite(b) { is_between(value, a, b) }
 
   for index in 0..V.component_count {
