@@ -34,6 +34,10 @@ fn show_camera_move() {
   shot.add(6s, Camera { place: vec3(11.0, 2.0, 4.0), zoom: 2.0 })
   shot.add(8s, Camera { place: vec3(13.0, 0.0, 6.0), zoom: 2.0 })
 
+  // It can't go below the ground. A limit has to be finite, so the rest are as low as an F64 goes.
+  lowest = -F64.max_value()
+  shot.set_limits(floor: Camera { place: vec3(lowest, 0.0, lowest), zoom: lowest })
+
   for second in 0..=9 {
     view = shot.at(second * 1s, :cubic)
     place = [view.place.x, view.place.y, view.place.z].map(number => number.to_fixed(2))

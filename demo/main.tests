@@ -1,6 +1,6 @@
 import system { FakeLog, FakeStdout }
 
-test "the thermistor refuses to guess, and the camera waits, eases, cuts and drifts on" {
+test "the thermistor refuses to guess, and the camera waits, eases, cuts and skims the ground" {
   var stdout = FakeStdout.new()
   code = with Console = edit stdout, Log = FakeLog.new() { main() }
   expect code == 0
@@ -13,5 +13,5 @@ test "the thermistor refuses to guess, and the camera waits, eases, cuts and dri
   expect output.contains("5s: at 8.00, 5.00, 1.00, zoom 3.00\n")
   expect output.contains("6s: at 11.00, 2.00, 4.00, zoom 2.00\n")
   expect output.contains("7s: at 12.00, 1.00, 5.00, zoom 2.00\n")
-  expect output.contains("9s: at 14.00, -1.00, 7.00, zoom 2.00\n")
+  expect output.contains("9s: at 14.00, 0.00, 7.00, zoom 2.00\n")
 }
