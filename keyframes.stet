@@ -297,6 +297,20 @@ pub fn Table.at(self, position: P, interpolation: Interpolation) -> V fails Read
       })
   }
 
+  // A read is within the limits, unless it's at or beside a key that isn't.
+  claim if succeeds
+      and (position < @keys[0].position or position > @keys[@keys.size - 1].position) {
+    @is_within_limits(result)
+  }
+
+  claim every i in 1..@keys.size {
+    if succeeds and @keys[i - 1].position < position < @keys[i].position {
+      if @is_within_limits(@keys[i - 1].value) and @is_within_limits(@keys[i].value) {
+        @is_within_limits(result)
+      }
+    }
+  }
+
   // A read is refused for these reasons only when they're true.
   claim (fails :empty) == @keys.is_empty()
   claim (fails :invalid_position) == (not @keys.is_empty() and not is_a_place)
@@ -357,10 +371,16 @@ fn Table.limited(self, take value: V, index: Size, requested: Interpolation) -> 
 
 // Gives each component that's beyond a limit that limit's number. Returns whether there was one.
 fn Table.stop_at_limits(self, edit value: V) -> Bool {
+  claim if succeeds and all_finite(old value) { all_finite(value) and @is_within_limits(value) }
+
   limits = @limits else return false
 
   var has_stopped = false
   for index in 0..V.component_count {
+    invariant if all_finite(old value) {
+      all_finite(value) and every done in 0..index { limits.allows(value, done) }
+    }
+
     number = value.component(index)
     if limits.floor is some(floor) and number < floor.component(index) {
       value.set_component(index, floor.component(index))
@@ -628,7 +648,18 @@ spec fn are_in_order<V: Value>(floor: V?, ceiling: V?) -> Bool {
 }
 
 spec fn Table.is_within_limits(self, value: V) -> Bool {
-  are_in_order(@floor(), value) and are_in_order(value, @ceiling())
+  if @limits is some(limits) {
+    every index in 0..V.component_count { limits.allows(value, index) }
+  } else {
+    true
+  }
+}
+
+spec fn Limits.allows(self, value: V, index: Int) -> Bool {
+  require 0 <= index < V.component_count
+
+  (if @floor is some(floor) { floor.component(index) <= value.component(index) })
+    and (if @ceiling is some(ceiling) { value.component(index) <= ceiling.component(index) })
 }
 
 // Every key of one list is in the other, unless it's at the position that was edited.

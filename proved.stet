@@ -1,11 +1,11 @@
 // This file is only here for its proofs, and the package's users can't import it.
 
-part proofs/cuts, proofs/own_types, proofs/positions, proofs/success, proofs/values
+part proofs/cuts, proofs/limits, proofs/own_types, proofs/positions, proofs/success, proofs/values
 
 import vectors { Vec2, Vec3, Vec4 }
 import ./cubic
 import ./demo/camera { Camera }
-import ./keyframes { Interpolation, Keyframe, Marks, Position, Table, Value }
+import ./keyframes { Interpolation, Keyframe, Marks, Position, ReadError, Table, Value }
 
 // Two tables that hold the same keys, in any order, and have the same ends and limits, are the same
 // in every bit. A read depends on nothing else, so they give the same curve.

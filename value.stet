@@ -229,10 +229,14 @@ inline fn confine<V: Value>(edit value: V, a: V, b: V) fails Overflow {
 
     low = min(a.component(index), b.component(index))
     high = max(a.component(index), b.component(index))
+    spec earlier = value
     if number < low {
       value.set_component(index, low)
     } else if number > high {
       value.set_component(index, high)
     }
+
+    prove every done in 0..index { identical(value.component(done), earlier.component(done)) }
+    prove if all_finite(a) and all_finite(b) { is_component_between(value, a, b, index) }
   }
 }

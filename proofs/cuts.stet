@@ -17,6 +17,10 @@ pub fn read_beside_cut(
     is_across == (key.value.banned == tag)
   }
 
+  // A limit isn't on either side.
+  proved require if curve.floor() is some(floor) { floor.banned != tag }
+  proved require if curve.ceiling() is some(ceiling) { ceiling.banned != tag }
+
   claim before Wild.blend(from, to, _) { from.banned != tag and to.banned != tag }
   claim before Wild.component(value, _) { value.banned != tag }
   claim before Wild.set_component(value, _, _) { value.banned != tag }

@@ -178,12 +178,13 @@ pub fn read_with_little_work(
   interpolation: Interpolation,
 ) -> Wild {
   spec is_after_end = curve.keys.last() is some(last) and position > last.position
+  spec has_limits = curve.limits is not none
 
   claim Unruly.distance_to.calls.size <= 6
   claim Unruly.half_distance_to.calls.size <= 6
   claim Wild.blend.calls.size <= if is_after_end { 2 } else { 1 }
-  claim Wild.component.calls.size <= 9
-  claim Wild.is_valid_in_table.calls.size <= if is_after_end { 2 } else { 1 }
+  claim Wild.component.calls.size <= if has_limits { 18 } else { 9 }
+  claim Wild.is_valid_in_table.calls.size <= 1 + Int(is_after_end) + Int(has_limits)
 
   curve.at(position, interpolation)
 }

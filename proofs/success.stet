@@ -76,6 +76,7 @@ pub fn judge_between_durations(curve: Table<Duration, Wild>, index: Size, time: 
   spec nearest = max(min(from.number, to.number), min(from.answer, max(from.number, to.number)))
 
   proved require is_in_segment(curve, index, time), is_linear(curve, index)
+  proved require is_allowed(curve, from.number), is_allowed(curve, to.number)
 
   claim succeeds or fails :overflow or fails :invalid_value
   claim (fails :overflow) == not from.answer.is_finite()
