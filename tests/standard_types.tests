@@ -123,3 +123,54 @@ test "text and flags keep a key's value until the next" {
     == ["wide", "wide", "close", "close"]
   expect spaced([[true, false], [false, true]]).at(3, interpolation) == [true, false]
 }
+
+fn expect_stops<V: Value + Ordered>(first: V, second: V, a: V, b: V) {
+  free = spaced([first, second])
+  (floor, ceiling) = if a <= b { (a, b) } else { (b, a) }
+  var curve = copy free
+  curve.set_limits(floor, ceiling)
+  for interpolation in Interpolation.all {
+    for frame in [-40, -4, -1, 5, 8, 44] {
+      plain = free.at(frame, interpolation) catch :overflow {
+        expect curve.at(frame, interpolation) fails :overflow
+        continue
+      }
+
+      expected = if plain < floor { floor } else if plain > ceiling { ceiling } else { plain }
+      expect curve.at(frame, interpolation) == expected
+    }
+  }
+}
+
+test "a type that rounds gets its limit exactly, unless it overflows first" (
+  bytes: [u8; 4],
+  ints: [SafeInt; 4],
+  floats: [F32; 4],
+) {
+  expect_stops(bytes[0], bytes[1], bytes[2], bytes[3])
+  expect_stops(ints[0], ints[1], ints[2], ints[3])
+  if floats.all(number => number.is_finite()) {
+    expect_stops(floats[0], floats[1], floats[2], floats[3])
+  }
+}
+
+test "each part of a vector or an array stops where it would alone" (
+  rows: List<[i8; 4]>,
+  bounds: [(i8, i8); 4],
+  interpolation: Interpolation,
+) {
+  if rows.is_empty() { return }
+  parts = rows.map(row => row.map(number => F64(number)))
+  low = bounds.map(((a, b)) => F64(min(a, b)))
+  high = bounds.map(((a, b)) => F64(max(a, b)))
+  var alone = List.filled_by(4, i => spaced(parts.map(p => p[i])))
+  for i in 0..4 { alone[i].set_limits(low[i], high[i]) }
+  var nested = spaced(parts.map(p => two_vectors(p)))
+  nested.set_limits(two_vectors(low), two_vectors(high))
+  for frame in -6..4 * rows.size + 2 {
+    expected = two_vectors(alone.map(curve => curve.at(frame, interpolation)))
+    expect nested.at(frame, interpolation) == expected
+  }
+}
+
+fn two_vectors(p: [F64]) -> [Vec2<F64>; 2] { [vec2(p[0], p[1]), vec2(p[2], p[3])] }
