@@ -353,6 +353,13 @@ pub fn Table.at(self, position: P, interpolation: Interpolation) -> V fails Read
 
 // What the limits make of a value that was read after `index` keys, and isn't at a key.
 fn Table.limited(self, take value: V, index: Size, requested: Interpolation) -> V {
+  claim if @is_within_limits(old value) { succeeds and identical(result, old value) }
+  claim if succeeds and 0 < index < @keys.size {
+    from = @keys[index - 1].value
+    to = @keys[index].value
+    if is_between(old value, from, to) { is_between(result, from, to) }
+  }
+
   hint.no_inline()  // Inlined, this would slow the reads of a table that has no limits.
 
   // Any other value might be out of a step's range, and a cut mustn't look across to see.
@@ -372,11 +379,13 @@ fn Table.limited(self, take value: V, index: Size, requested: Interpolation) -> 
 // Gives each component that's beyond a limit that limit's number. Returns whether there was one.
 fn Table.stop_at_limits(self, edit value: V) -> Bool {
   claim if succeeds and all_finite(old value) { all_finite(value) and @is_within_limits(value) }
+  claim if @is_within_limits(old value) { succeeds and not result and identical(value, old value) }
 
   limits = @limits else return false
 
   var has_stopped = false
   for index in 0..V.component_count {
+    invariant if @is_within_limits(old value) { not has_stopped and identical(value, old value) }
     invariant if all_finite(old value) {
       all_finite(value) and every done in 0..index { limits.allows(value, done) }
     }
