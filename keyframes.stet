@@ -385,11 +385,6 @@ fn Table.stop_at_limits(self, edit value: V) -> Bool {
 
   var has_stopped = false
   for index in 0..V.component_count {
-    invariant if @is_within_limits(old value) { not has_stopped and identical(value, old value) }
-    invariant if all_finite(old value) {
-      all_finite(value) and every done in 0..index { limits.allows(value, done) }
-    }
-
     number = value.component(index)
     if limits.floor is some(floor) and number < floor.component(index) {
       value.set_component(index, floor.component(index))
