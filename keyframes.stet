@@ -4,7 +4,6 @@ pub module
 
 part position, value
 
-import hint
 import type_parts { Array }
 import vectors { Vec2, Vec3, Vec4 }
 import ./cubic
@@ -359,8 +358,6 @@ fn Table.limited(self, take value: V, index: Size, requested: Interpolation) -> 
     to = @keys[index].value
     if is_between(old value, from, to) { is_between(result, from, to) }
   }
-
-  hint.no_inline()  // Inlined, this would slow the reads of a table that has no limits.
 
   // Any other value might be out of a step's range, and a cut mustn't look across to see.
   is_between_keys = 0 < index < @keys.size
