@@ -46,3 +46,54 @@ The first four are as README.md or NOTES.md says, but could hurt a user.
 6. **Two unproved guards are new with this ticket.** A user's `stet prove` now says that they "could
    panic" (keyframes.stet, lines 502 and 506), and didn't before. No read above made either fail,
    and callers that say `must not panic` still prove.
+
+## 2027-01-06, a second look at the same code (4d2e646)
+No bug found.
+
+### What was tried
+The first review tried mostly the standard types, natively. This one tried users' own types, runs of
+edits and other targets, from programs that added the package.
+- 10,000 runs of 25 random edits, with many ties and refusals, against a Map. The value had a
+  number, an angle and a label. The keys always matched.
+- Three million reads of those tables, each repeated in copies with Duration, Moment and F32
+  positions, and with F64, `Vec4<F64>` and `Vec2<F32>` values, some scaled or negated. All agreed
+  exactly, once rounded to the type, and each label was the right key's.
+- Optimized and development builds gave the same bits for those reads, as JavaScript and Wasm did
+  for the first 90,000. The package's 132 tests pass as JavaScript and as Wasm.
+- Calls that might copy a whole table, such as `t.set(t.keys[i].position, t.at(…))`, and reads
+  through a field, a Map or a Frozen. With a million keys that hold Texts, each took a few µs or less.
+- Empty and nested arrays, and arrays of Bool and Text, with limits and ends that extend.
+- Getting round the table's rules by editing `keys` or `limits`, by JSON, or with Int or a ranged
+  number as the value. None compiles. Keys saved as JSON make the same table again.
+- README's four programs and the demo. They print what they should, and a user's release passes.
+
+### For the owner to decide
+Each needs a type of the user's own. The first three aren't counted as bugs, since the type falls
+short of what README.md asks, but in a way that's easy to miss.
+1. **A value whose `where` ties two components together can panic, or give a wrong answer with no
+   warning.** Take `data Band { low: F64, high: F64 } where low <= high`, with both as components
+   and a blend that calls `lerp` on each. The keys are (10, 12) at 0, (30, 32) at 10 and (10, 12)
+   at 20.
+   - A cubic read at 5 should be (22.5, 24.5), which is a valid Band. It panics in Band's
+     `set_component`, with "not a valid Band".
+   - If `set_component` instead stops at the other field, taking README's "nearest number that it
+     can hold" that way, the read gives (22, 24.5). With a floor of (0, 2) and an end that extends,
+     a linear read at 30 then gives (-8, 2), which is below the floor.
+
+   With the rule in `is_valid_in_table` and no `where`, both reads are right. README.md doesn't warn
+   of this.
+2. **After the last key, a blend that's right for its keys can still fail or give NaN.** README.md
+   says that the table blends once more there, but not that this can lose a good answer.
+   - A gain blends as `lerp(a.ln(), b.ln(), fraction).exp()`, and fades from 1 at 0 to 0.001 at 0.1.
+     At 11 its blend gives 0. A linear read there fails with `:overflow`, "too large for its type",
+     or gives NaN if the type has no component or check. The mirror image, before the start, gives 0.
+   - A direction has the textbook slerp, with no case for equal directions and no check. The keys are
+     (1, 0) at 0 and (0, 1) at 0.3. Linear reads at `0.1 * 3.0` and at 1.5 give NaN, for (0, 1).
+     Their mirror images are right.
+3. **A label can go back to the previous key's after the end.** A blend keeps its first value's
+   label, but begins with the shortcut `if fraction == 1.0 { return to }`. With "walk" at 0 and "run"
+   at 1, and an end that extends, a linear read at 1.5 says "walk".
+4. **An infinite position can be a key.** With a measure of `1 / self - 1 / later`, as for a lens's
+   focus, keys (1, 0) and (infinity, 10) are accepted, and a linear read at 2 gives 5. That's useful,
+   and follows NOTES.md's "valid if its distance to itself is 0". But its rule 6 and README.md both
+   say that an infinity is refused.
