@@ -10,8 +10,37 @@
   for n in $(seq 20); do echo "  total += curve.at($n.5, :cubic)"; done
   echo '  Console.print("{total}")'
   echo '}'
-} > main.stet
+} > numbers.stet
 
-stet prove main.stet > report 2>&1 || { cat report; exit 1; }
-cat report
-if grep -q 'could panic' report; then exit 1; fi
+cat > every_call.stet <<'END'
+import local/keyframes { Interpolation, Keyframe, Marks, Position, Table, Value }
+import vectors { Vec2, Vec3, Vec4 }
+
+fn use_every_call<P: Position, V: Value>(places: [P], value: V) {
+  var curve = Table.of(places.map(position => Keyframe { position, value }), :extend, :extend)
+  curve.set_limits(value, curve.floor() else curve.ceiling())
+  for place in places {
+    _ = curve.remove(place)
+    for interpolation in Interpolation.all { _ = curve.at(place, interpolation) }
+    curve.add(place, value)
+    curve.set(place, value)
+    curve.set_marks(place, Marks { eased: true })
+  }
+}
+
+fn main() {
+  use_every_call([0.0, 1.0], 0.0)
+  use_every_call([F32(0.0), F32(1.0)], Vec2<F32>.zero())
+  use_every_call([0s, 1s], u8(0))
+  use_every_call([Moment.epoch()], [Vec3<F64>.zero(); 4])
+  use_every_call([0, 1], Vec4<F64>.zero())
+  use_every_call<Int, SafeInt>([0, 1], 0)
+  use_every_call<Int, Text>([0, 1], "")
+  use_every_call([0, 1], [true, false])
+}
+END
+
+for program in numbers.stet every_call.stet; do
+  stet prove "$program" > report 2>&1 || { cat report; exit 1; }
+  if grep 'could panic' report; then exit 1; fi
+done
