@@ -516,6 +516,8 @@ inline fn Table.set_cubic_components(
 fn Table.neighbour(self, index: Int, unit: Int, requested: Interpolation) -> cubic.Neighbour? {
   require 0 <= unit < @keys.size - 1
 
+  claim if succeeds and result is not none { 0 <= index < @keys.size - 1 }
+
   if not @has_slope(index, requested) { return none }
   is_linear = @keys[index].interpolation_in(requested) == :linear
   cubic.Neighbour { width: @relative_width(index, unit), is_linear }
