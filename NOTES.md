@@ -26,13 +26,16 @@
 9. No value on one side of a cut's jump affects a read on the other side.
 10. A step read ignores all marks.
 11. A table with no marks gives the answers that it gave before there were marks, bit for bit, if
-    it has no limits. One with no limits gives those that it gave before there were limits, as fast.
+    it has no limits. One with no limits gives those that it gave before there were limits, and is
+    slower by at most 5 ns or a tenth, whichever is more.
 12. A limit is a value that a key could have, and no component of the floor is above the ceiling's.
 13. A component that would be below the floor's or above the ceiling's gets that limit's number
     exactly, except where that would break another of these rules. The rest of the value is as it
     would be without limits.
 14. A read that would be within the limits anyway gives the same answer as without them, bit for
     bit. One that fails without limits fails in the same way with them.
+15. A program's calls of the table share one copy of its code, so 100 reads build to under 300 KB.
+16. Proving a program that uses the standard types warns of no guard in this package.
 
 ## Keys outside the limits
 - Such a key is accepted, and so are limits that leave a key out. A read at it gives its value.

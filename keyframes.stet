@@ -261,7 +261,7 @@ pub fn Table.ceiling(self) -> V? { @limits?.ceiling }
 // reads back exactly, as does a step from it to the next key, and a read between two keys stays in
 // their range. A read that fails without limits fails in the same way with them, even if it's only
 // too large for its type.
-pub inline fn Table.at(self, position: P, interpolation: Interpolation) -> V fails ReadError {
+pub fn Table.at(self, position: P, interpolation: Interpolation) -> V fails ReadError {
   // A record that holds a NaN isn't equal to itself, but its other fields can still put it in
   // order.
   spec is_a_place = position == position

@@ -88,8 +88,8 @@ Text is Value {
   fn blend(self, _to: Text, _fraction: F64) -> Text { self }
 }
 
-// An array's blend, a vector's, `confine` and `Table.at` are inline because a call of one slows a
-// read by a tenth or more.
+// An array's blend, a vector's and `confine` are inline because a call of one slows a read by a
+// tenth or more. `Table.at` mustn't be, or each of a program's reads gets a copy of them all.
 Array<T: Value, n> is Value {
   component_count = n * T.component_count
 
