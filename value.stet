@@ -32,6 +32,18 @@ pub trait Value: Copy + Owned {
 
     panic("a Value with a component_count has to define set_component, to set {index} to {number}")
   }
+
+  // Whether what one component can be depends on another, as when a low can't be above a high. The
+  // table then calls `with_tied_components`, and never `set_component`.
+  const has_tied_components: Bool = false
+
+  // Returns this value with all of its components replaced at once, or none if its type can't hold
+  // those numbers together. It may round them as `set_component` does.
+  with_tied_components(self, numbers: [F64]) -> Self? fails Overflow uses nothing {
+    require numbers.size == Self.component_count
+
+    panic("a Value that has_tied_components has to define with_tied_components")
+  }
 }
 
 F64 is Value {
