@@ -1,6 +1,7 @@
 // This file is only here for its proofs, and the package's users can't import it.
 
-part proofs/cuts, proofs/limits, proofs/own_types, proofs/positions, proofs/success, proofs/values
+part proofs/cuts, proofs/limits, proofs/own_types, proofs/positions, proofs/success
+part proofs/tied, proofs/values
 
 import vectors { Vec2, Vec3, Vec4 }
 import ./cubic

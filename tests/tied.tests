@@ -1,5 +1,6 @@
 // Values whose components depend on each other. These tests see only what a user would.
-import keyframes { Interpolation, Keyframe, Table, Value, lerp }
+import keyframes { Interpolation, Keyframe, Marks, Table, Value, lerp }
+import vectors { vec2, vec3, vec4 }
 
 fn extending<V: Value>(values: [V]) -> Table<F64, V> {
   keys = List.filled_by(values.size, i => Keyframe { position: 10.0 * F64(i), value: values[i] })
@@ -75,4 +76,119 @@ test "a band that can't be brought up to the floor one number at a time is refus
   above = curve.at(24.0, :linear)
   expect above.low.is_near(2.0, 1e-12) and above.high.is_near(4.0, 1e-12)
   expect curve.at(30.0, :linear) fails :invalid_value
+}
+
+// A band that can stand in for a float in a vector. It has no `set_component`, so a call panics.
+data Interval { low: F64, high: F64 }
+Interval is vector (low as real)
+
+fn Interval.times(self, _other: Interval) -> Interval { panic("a table doesn't multiply") }
+fn Interval.over(self, _other: Interval) -> Interval { panic("a table doesn't divide") }
+fn Interval.conj(self) -> Interval { self }
+fn Interval.sqrt(self) -> Interval { panic("a table takes no roots") }
+
+Interval is Value {
+  component_count = 2
+  has_tied_components = true
+
+  fn blend(self, to: Interval, fraction: F64) -> Interval {
+    Interval { low: lerp(@low, to.low, fraction), high: lerp(@high, to.high, fraction) }
+  }
+
+  fn is_valid_in_table(self) -> Bool { @low <= @high }
+  fn component(self, index: Int) -> F64 { [@low, @high][index] }
+
+  fn with_tied_components(self, numbers: [F64]) -> Interval? {
+    if numbers[0] <= numbers[1] { Interval { low: numbers[0], high: numbers[1] } } else { none }
+  }
+}
+
+fn interval(like: Band) -> Interval { Interval { low: like.low, high: like.high } }
+
+test "a read fails where its numbers cross, and doesn't crash" {
+  // The low sets off at once, while the high is still at rest in its trough.
+  crossing = extending([band(0.0, 50.0), band(10.0, 10.0), band(20.0, 20.0)])
+  expect crossing.at(12.0, :cubic) fails :invalid_value
+
+  // Here it's the blend that finds out, and it has only one way to fail.
+  narrowing = [band(0.0, 20.0), band(8.0, 12.0)]
+  expect extending(narrowing).at(20.0, :linear) fails :overflow
+  expect extending(narrowing.map(interval)).at(20.0, :cubic) fails :invalid_value
+}
+
+// The numbers of four bands, each in either order.
+type Row = [(i8, i8); 4]
+
+data Drawn { keys: List<(Row, Marks)>, floor: Row?, ceiling: Row? }
+
+fn Drawn.table_of<V: Value>(self, make: fn([Band]) -> V) -> Table<F64, V> {
+  var curve = Table<F64, V>.new(before: :extend, after: :extend)
+  for i, key in @keys { curve.add(10.0 * F64(i), make(bands(key.0)), key.1) }
+
+  // A ceiling that's below the floor is refused, which leaves just the floor.
+  curve.set_limits(@floor.map(row => make(bands(row))))
+  ceiling = @ceiling.map(row => make(bands(row)))
+  curve.set_limits(curve.floor(), ceiling) catch :floor_above_ceiling {}
+  curve
+}
+
+fn bands(row: Row) -> List<Band> { row.map(((a, b)) => band(F64(min(a, b)), F64(max(a, b)))) }
+
+fn plain(like: Band) -> [F64; 2] { [like.low, like.high] }
+
+fn numbers_of<V: Value>(value: V) -> List<F64> {
+  List.filled_by(V.component_count, index => value.component(index))
+}
+
+fn expect_alike<V: Value, W: Value>(tied: Table<F64, V>, free: Table<F64, W>, how: Interpolation) {
+  if tied.keys.is_empty() { return }
+  var unlimited = copy free
+  unlimited.set_limits()
+  for place in -8..10 * tied.keys.size by 4 {
+    if numbers_of(unlimited.at(F64(place), how)).chunks(2).all(pair => pair[0] <= pair[1]) {
+      expect numbers_of(tied.at(F64(place), how)) == numbers_of(free.at(F64(place), how))
+    } else {
+      expect tied.at(F64(place), how) fails :invalid_value | :overflow
+    }
+  }
+}
+
+test "tied numbers read as free ones do unless they cross, alone or in any container" (
+  drawn: Drawn,
+  how: Interpolation,
+) {
+  expect_alike(drawn.table_of(b => b[0]), drawn.table_of(b => plain(b[0])), how)
+
+  twos = drawn.table_of(b => [plain(b[0]), plain(b[1])])
+  expect_alike(drawn.table_of(b => vec2(interval(b[0]), interval(b[1]))), twos, how)
+
+  threes = drawn.table_of(b => [plain(b[0]), plain(b[1]), plain(b[2])])
+  vec3s = drawn.table_of(b => vec3(interval(b[0]), interval(b[1]), interval(b[2])))
+  expect_alike(vec3s, threes, how)
+
+  fours = drawn.table_of(b => [plain(b[0]), plain(b[1]), plain(b[2]), plain(b[3])])
+  vec4s = drawn.table_of(b => vec4(interval(b[0]), interval(b[1]), interval(b[2]), interval(b[3])))
+  expect_alike(vec4s, fours, how)
+  expect_alike(drawn.table_of(b => [[b[0], b[1]], [b[2], b[3]]]), fours, how)
+}
+
+test "a band that doesn't tell the table is never out of range, or beyond a limit that applies" (
+  drawn: Drawn,
+  how: Interpolation,
+) {
+  if drawn.keys.is_empty() { return }
+  curve = drawn.table_of(b => sticky(b[0]))
+  free = drawn.table_of(b => plain(b[0]))
+  for place in -8..10 * drawn.keys.size by 4 {
+    for i, number in numbers_of(curve.at(F64(place), how) catch :invalid_value { continue }) {
+      // Keys outside the limits can take it as far beyond one as they take a free number.
+      right = free.at(F64(place), how)[i]
+      if free.floor() is some(floor) { expect number >= min(floor[i], right) }
+      if free.ceiling() is some(ceiling) { expect number <= max(ceiling[i], right) }
+      if place >= 0 and free.keys.get(place / 10 + 1) is some(to) {
+        from = free.keys[place / 10]
+        expect min(from.value[i], to.value[i]) <= number <= max(from.value[i], to.value[i])
+      }
+    }
+  }
 }
