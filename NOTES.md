@@ -10,7 +10,8 @@
 ## Rules that must always hold
 1. Reading at a key's position gives that key's value, bit for bit, whatever the marks or limits.
 2. Between two neighbouring keys, no number or numeric component leaves their range, even by a
-   rounding error, and whatever the marks and limits are or the user's blend returns.
+   rounding error, and whatever the marks and limits are or the user's blend returns. If the
+   user's `set_component` leaves one out of range, the read fails with `:invalid_value`.
 3. The same keys, with the same marks and limits, give the same curve, in whatever order they were
    added.
 4. Each end follows its own rule. One that refuses never gives a value, and one that extends carries
@@ -31,7 +32,8 @@
 12. A limit is a value that a key could have, and no component of the floor is above the ceiling's.
 13. A component that would be below the floor's or above the ceiling's gets that limit's number
     exactly, except where that would break another of these rules. The rest of the value is as it
-    would be without limits.
+    would be without limits. If the user's `set_component` leaves a component beyond a limit that
+    applies, the read fails with `:invalid_value`.
 14. A read that would be within the limits anyway gives the same answer as without them, bit for
     bit. One that fails without limits fails in the same way with them.
 15. A program's calls of the table share one copy of its code, so 100 reads build to under 300 KB.

@@ -360,39 +360,79 @@ fn Table.limited(self, take value: V, index: Size, requested: Interpolation) -> 
   }
 
   // Any other value might be out of a step's range, and a cut mustn't look across to see.
-  is_between_keys = 0 < index < @keys.size
-  if is_between_keys and not @has_slope(index - 1, requested) { return value }
-  if not @stop_at_limits(edit value) { return value }
-
-  // If both keys are beyond a limit, their range wins.
-  if is_between_keys {
-    confine(edit value, @keys[index - 1].value, @keys[index].value)
-  }
-
-  check_blended(value)
+  if 0 < index < @keys.size and not @has_slope(index - 1, requested) { return value }
+  if @stop_at_limits(edit value, index) { check_blended(value) }
   value
 }
 
-// Gives each component that's beyond a limit that limit's number. Returns whether there was one.
-fn Table.stop_at_limits(self, edit value: V) -> Bool {
-  claim if succeeds and all_finite(old value) { all_finite(value) and @is_within_limits(value) }
+// Stops each component that's beyond a limit, in a value that was read after `index` keys. Returns
+// whether there was one.
+inline fn Table.stop_at_limits(self, edit value: V, index: Size) -> Bool {
   claim if @is_within_limits(old value) { succeeds and not result and identical(value, old value) }
 
-  limits = @limits else return false
-
-  var has_stopped = false
-  for index in 0..V.component_count {
-    number = value.component(index)
-    if limits.floor is some(floor) and number < floor.component(index) {
-      value.set_component(index, floor.component(index))
-      has_stopped = true
-    } else if limits.ceiling is some(ceiling) and number > ceiling.component(index) {
-      value.set_component(index, ceiling.component(index))
+  var has_stopped = false, meant = [0.0; few_components]
+  for component in 0..V.component_count {
+    var number = value.component(component)
+    if @stop_for(number, component, index) is some(stop) {
+      number = stop
+      value.set_component(component, stop)
       has_stopped = true
     }
+
+    if component < few_components { meant[component] = number }
+  }
+
+  if has_stopped and not (V.is_standard_value or is_as_meant(value, meant)) {
+    @check_stopped(edit value, index)
   }
 
   has_stopped
+}
+
+// The number that a component stops at, or none if it's within the limits.
+inline fn Table.stop_for(self, number: F64, component: Int, index: Size) -> F64? {
+  require 0 <= component < V.component_count
+
+  limits = try @limits
+  limit = if limits.floor is some(floor) and number < floor.component(component) {
+    floor.component(component)
+  } else if limits.ceiling is some(ceiling) and number > ceiling.component(component) {
+    ceiling.component(component)
+  } else {
+    return none
+  }
+
+  // If both keys are beyond a limit, their range wins.
+  if not (0 < index < @keys.size) { return limit }
+  from = @keys[index - 1].value.component(component)
+  to = @keys[index].value.component(component)
+  numbers.passed_bound(limit, from, to) else limit
+}
+
+// A user's `set_component` may stop short, or move another component.
+fn Table.check_stopped(self, edit value: V, index: Size) {
+  if 0 < index < @keys.size {
+    confine(edit value, @keys[index - 1].value, @keys[index].value)
+  }
+
+  for component in 0..V.component_count {
+    number = value.component(component)
+    stop = @stop_for(number, component, index) else number
+    if not number.is_finite() or number != stop { fail ReadError.invalid_value }
+  }
+}
+
+const few_components = 16
+
+// This spares a small value `check_stopped`, which takes 10 to 20 ns. It compares bits so that, for
+// a plain `set_component`, the compiler can see that it's always true.
+inline fn is_as_meant<V: Value>(value: V, meant: [F64; few_components]) -> Bool {
+  if V.component_count > few_components { return false }
+  for index in 0..V.component_count {
+    if value.component(index).bits() != meant[index].bits() { return false }
+  }
+
+  true
 }
 
 // How a read follows the segment that starts at this key.

@@ -19,6 +19,12 @@ pub fn lerp(from: F64, to: F64, fraction: F64) -> F64 {
   if 0.0 <= fraction <= 1.0 { number.clamp(min(from, to), max(from, to)) } else { number }
 }
 
+// The nearer of two bounds, in either order, if a number is outside them.
+pub fn passed_bound(number: F64, a: F64, b: F64) -> F64? {
+  (low, high) = (min(a, b), max(a, b))
+  if number < low { low } else if number > high { high } else { none }
+}
+
 // The nearest whole number, with a half going away from zero, or none if that isn't a SafeInt. This
 // is what `round` gives, but the prover can't show that `round` leaves a large whole number alone.
 pub fn nearest_whole(number: F64) -> SafeInt? {

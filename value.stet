@@ -44,10 +44,15 @@ pub trait Value: Copy + Owned {
 
     panic("a Value that has_tied_components has to define with_tied_components")
   }
+
+  // Whether all of the type's methods are this package's. A read then saves the time that it would
+  // spend guarding against them.
+  internal const is_standard_value: Bool = false
 }
 
 F64 is Value {
   component_count = 1
+  is_standard_value = true
 
   fn blend(self, to: F64, fraction: F64) -> F64 { numbers.lerp(self, to, fraction) }
   fn component(self, _index: Int) -> F64 { self }
@@ -56,6 +61,7 @@ F64 is Value {
 
 F32 is Value {
   component_count = 1
+  is_standard_value = true
 
   fn blend(self, to: F32, fraction: F64) -> F32 { blend_components(self, to, fraction) }
   fn component(self, _index: Int) -> F64 { F64(self) }
@@ -71,6 +77,7 @@ F32 is Value {
 // take it out of its neighbours' range.
 SafeInt is Value {
   component_count = 1
+  is_standard_value = true
 
   fn blend(self, to: SafeInt, fraction: F64) -> SafeInt { blend_components(self, to, fraction) }
   fn component(self, _index: Int) -> F64 { F64(self) }
@@ -82,6 +89,7 @@ SafeInt is Value {
 
 u8 is Value {
   component_count = 1
+  is_standard_value = true
 
   fn blend(self, to: u8, fraction: F64) -> u8 { blend_components(self, to, fraction) }
   fn component(self, _index: Int) -> F64 { F64(self) }
@@ -93,10 +101,14 @@ u8 is Value {
 
 // These have nothing between one value and another, so they keep a key's until the next.
 Bool is Value {
+  is_standard_value = true
+
   fn blend(self, _to: Bool, _fraction: F64) -> Bool { self }
 }
 
 Text is Value {
+  is_standard_value = true
+
   fn blend(self, _to: Text, _fraction: F64) -> Text { self }
 }
 
@@ -104,6 +116,7 @@ Text is Value {
 // tenth or more. `Table.at` mustn't be, or each of a program's reads gets a copy of them all.
 Array<T: Value, n> is Value {
   component_count = n * T.component_count
+  is_standard_value = T.is_standard_value
 
   inline fn blend(self, to: [T; n], fraction: F64) -> [T; n] {
     var items = copy self
@@ -126,6 +139,7 @@ Array<T: Value, n> is Value {
 // blend, its own check and any number of components.
 Vec2<T: Float + Value> is Value {
   component_count = 2 * T.component_count
+  is_standard_value = T.is_standard_value
 
   inline fn blend(self, to: Vec2<T>, fraction: F64) -> Vec2<T> {
     [x, y] = [@x, @y].blend([to.x, to.y], fraction)
@@ -144,6 +158,7 @@ Vec2<T: Float + Value> is Value {
 
 Vec3<T: Float + Value> is Value {
   component_count = 3 * T.component_count
+  is_standard_value = T.is_standard_value
 
   inline fn blend(self, to: Vec3<T>, fraction: F64) -> Vec3<T> {
     [x, y, z] = [@x, @y, @z].blend([to.x, to.y, to.z], fraction)
@@ -162,6 +177,7 @@ Vec3<T: Float + Value> is Value {
 
 Vec4<T: Float + Value> is Value {
   component_count = 4 * T.component_count
+  is_standard_value = T.is_standard_value
 
   inline fn blend(self, to: Vec4<T>, fraction: F64) -> Vec4<T> {
     [x, y, z, w] = [@x, @y, @z, @w].blend([to.x, to.y, to.z, to.w], fraction)
@@ -228,27 +244,42 @@ fn set_straight<V: Value>(edit value: V, from: V, to: V, fraction: F64) fails Ov
 
 // Pulls each component of a value into the range that it has in two others. An infinity or a NaN
 // isn't a rounding error, and so is refused instead.
-inline fn confine<V: Value>(edit value: V, a: V, b: V) fails Overflow {
+inline fn confine<V: Value>(edit value: V, a: V, b: V) {
   claim if succeeds and all_finite(a) and all_finite(b) { is_between(value, a, b) }
 
+  // A user's `set_component` may stop short, or move a component that was already in range.
+  var needs_check = false
   for index in 0..V.component_count {
-    invariant if all_finite(a) and all_finite(b) {
+    invariant if all_finite(a) and all_finite(b) and not needs_check {
       every done in 0..index { is_component_between(value, a, b, done) }
     }
 
     number = value.component(index)
     if not number.is_finite() { fail Overflow {} }
 
-    low = min(a.component(index), b.component(index))
-    high = max(a.component(index), b.component(index))
     spec earlier = value
-    if number < low {
-      value.set_component(index, low)
-    } else if number > high {
-      value.set_component(index, high)
+    if numbers.passed_bound(number, a.component(index), b.component(index)) is some(bound) {
+      value.set_component(index, bound)
+      if not V.is_standard_value { needs_check = true }
     }
 
-    prove every done in 0..index { identical(value.component(done), earlier.component(done)) }
-    prove if all_finite(a) and all_finite(b) { is_component_between(value, a, b, index) }
+    prove if not needs_check {
+      every done in 0..index { identical(value.component(done), earlier.component(done)) }
+    }
+
+    prove if all_finite(a) and all_finite(b) and not needs_check {
+      is_component_between(value, a, b, index)
+    }
+  }
+
+  if needs_check { check_in_range(value, a, b) }
+}
+
+fn check_in_range<V: Value>(value: V, a: V, b: V) {
+  for index in 0..V.component_count {
+    (from, to) = (a.component(index), b.component(index))
+    if not (min(from, to) <= value.component(index) <= max(from, to)) {
+      fail ReadError.invalid_value
+    }
   }
 }

@@ -78,6 +78,43 @@ test "a band that can't be brought up to the floor one number at a time is refus
   expect curve.at(30.0, :linear) fails :invalid_value
 }
 
+// Setting its start moves its end too, and its blend overshoots.
+data Slot { start: F64, end: F64 }
+
+Slot is Value {
+  component_count = 2
+
+  fn blend(self, to: Slot, fraction: F64) -> Slot {
+    Slot { start: lerp(@start, to.start, 4.0 * fraction), end: lerp(@end, to.end, fraction) }
+  }
+
+  fn component(self, index: Int) -> F64 { [@end, @start][index] }
+
+  fn set_component(edit self, index: Int, number: F64) {
+    @end = if index == 0 { number } else { @end + number - @start }
+    if index == 1 { @start = number }
+  }
+}
+
+test "pulling one component into range mustn't push another out" {
+  curve = extending([Slot { start: 0.0, end: 10.0 }, Slot { start: 4.0, end: 18.0 }])
+  expect curve.at(5.0, :linear) == Slot { start: 4.0, end: 10.0 }
+  expect curve.at(7.5, :linear) fails :invalid_value
+}
+
+test "every band of a long array has to reach the floor" {
+  var floor = [sticky(band(0.0, 2.0)); 12]
+  var curve = extending([floor])
+  at = each(0..12)
+  floor[at] = sticky(band(1.0, 5.0))
+  curve.set_limits(floor)
+  expect curve.at(1.0, :linear) == floor
+
+  floor[at] = sticky(band(3.0, 5.0))
+  curve.set_limits(floor)
+  expect curve.at(1.0, :linear) fails :invalid_value
+}
+
 // A band that can stand in for a float in a vector. It has no `set_component`, so a call panics.
 data Interval { low: F64, high: F64 }
 Interval is vector (low as real)
