@@ -38,6 +38,8 @@
     bit. One that fails without limits fails in the same way with them.
 15. A program's calls of the table share one copy of its code, so 100 reads build to under 300 KB.
 16. Proving a program that uses the standard types warns of no guard in this package.
+17. A type that has tied components gets them all at once, alone or in an array or a vector, so it
+    never has to hold some new numbers and some old ones.
 
 ## Keys outside the limits
 - Such a key is accepted, and so are limits that leave a key out. A read at it gives its value.

@@ -351,7 +351,7 @@ pub fn Table.at(self, position: P, interpolation: Interpolation) -> V fails Read
 }
 
 // What the limits make of a value that was read after `index` keys, and isn't at a key.
-fn Table.limited(self, take value: V, index: Size, requested: Interpolation) -> V {
+inline fn Table.limited(self, take value: V, index: Size, requested: Interpolation) -> V {
   claim if @is_within_limits(old value) { succeeds and identical(result, old value) }
   claim if succeeds and 0 < index < @keys.size {
     from = @keys[index - 1].value
@@ -370,18 +370,19 @@ fn Table.limited(self, take value: V, index: Size, requested: Interpolation) -> 
 inline fn Table.stop_at_limits(self, edit value: V, index: Size) -> Bool {
   claim if @is_within_limits(old value) { succeeds and not result and identical(value, old value) }
 
-  var has_stopped = false, meant = [0.0; few_components]
+  var has_stopped = false, meant = [0.0; few_components], setter = Setter {}
   for component in 0..V.component_count {
     var number = value.component(component)
     if @stop_for(number, component, index) is some(stop) {
       number = stop
-      value.set_component(component, stop)
+      setter.set(edit value, component, stop)
       has_stopped = true
     }
 
     if component < few_components { meant[component] = number }
   }
 
+  setter.finish(edit value)
   if has_stopped and not (V.is_standard_value or is_as_meant(value, meant)) {
     @check_stopped(edit value, index)
   }
@@ -427,12 +428,12 @@ const few_components = 16
 // This spares a small value `check_stopped`, which takes 10 to 20 ns. It compares bits so that, for
 // a plain `set_component`, the compiler can see that it's always true.
 inline fn is_as_meant<V: Value>(value: V, meant: [F64; few_components]) -> Bool {
-  if V.component_count > few_components { return false }
-  for index in 0..V.component_count {
-    if value.component(index).bits() != meant[index].bits() { return false }
+  var is_same = V.component_count <= few_components
+  for index in 0..min(V.component_count, few_components) {
+    if value.component(index).bits() != meant[index].bits() { is_same = false }
   }
 
-  true
+  is_same
 }
 
 // How a read follows the segment that starts at this key.
@@ -532,6 +533,7 @@ inline fn Table.set_cubic_components(
   before = if from.marks.eased { none } else { @neighbour(index - 1, index, requested) }
   after = if to.marks.eased { none } else { @neighbour(index + 1, index, requested) }
 
+  var setter = Setter {}
   for component in 0..V.component_count {
     start = from.value.component(component)
     finish = to.value.component(component)
@@ -547,8 +549,10 @@ inline fn Table.set_cubic_components(
     }
 
     progress = cubic.progress(fraction, start_slope, finish_slope)
-    value.set_component(component, numbers.lerp(start, finish, progress))
+    setter.set(edit value, component, numbers.lerp(start, finish, progress))
   }
+
+  setter.finish(edit value)
 }
 
 // The segment that starts at `index`, as the cubic that starts at `unit` sees it. A cut is no more

@@ -42,7 +42,9 @@ pub trait Value: Copy + Owned {
   with_tied_components(self, numbers: [F64]) -> Self? fails Overflow uses nothing {
     require numbers.size == Self.component_count
 
-    panic("a Value that has_tied_components has to define with_tied_components")
+    var value = copy self
+    for index in 0..Self.component_count { value.set_component(index, numbers[index]) }
+    value
   }
 
   // Whether all of the type's methods are this package's. A read then saves the time that it would
@@ -116,6 +118,7 @@ Text is Value {
 // tenth or more. `Table.at` mustn't be, or each of a program's reads gets a copy of them all.
 Array<T: Value, n> is Value {
   component_count = n * T.component_count
+  has_tied_components = T.has_tied_components
   is_standard_value = T.is_standard_value
 
   inline fn blend(self, to: [T; n], fraction: F64) -> [T; n] {
@@ -133,12 +136,23 @@ Array<T: Value, n> is Value {
   fn set_component(edit self, index: Int, number: F64) {
     self[index / T.component_count].set_component(index % T.component_count, number)
   }
+
+  fn with_tied_components(self, numbers: [F64]) -> [T; n]? {
+    var items = copy self
+    for i in 0..n {
+      start = i * T.component_count
+      items[i] = try self[i].with_tied_components(numbers[start..start + T.component_count])
+    }
+
+    items
+  }
 }
 
 // A vector is treated as an array of its parts is, since a Float of the user's own can have its own
 // blend, its own check and any number of components.
 Vec2<T: Float + Value> is Value {
   component_count = 2 * T.component_count
+  has_tied_components = T.has_tied_components
   is_standard_value = T.is_standard_value
 
   inline fn blend(self, to: Vec2<T>, fraction: F64) -> Vec2<T> {
@@ -154,10 +168,16 @@ Vec2<T: Float + Value> is Value {
     edit part = if axis == 0 { @x } else { @y }
     part.set_component(index % T.component_count, number)
   }
+
+  fn with_tied_components(self, numbers: [F64]) -> Vec2<T>? {
+    [x, y] = try [@x, @y].with_tied_components(numbers)
+    Vec2 { x, y }
+  }
 }
 
 Vec3<T: Float + Value> is Value {
   component_count = 3 * T.component_count
+  has_tied_components = T.has_tied_components
   is_standard_value = T.is_standard_value
 
   inline fn blend(self, to: Vec3<T>, fraction: F64) -> Vec3<T> {
@@ -173,10 +193,16 @@ Vec3<T: Float + Value> is Value {
     edit part = if axis == 0 { @x } else if axis == 1 { @y } else { @z }
     part.set_component(index % T.component_count, number)
   }
+
+  fn with_tied_components(self, numbers: [F64]) -> Vec3<T>? {
+    [x, y, z] = try [@x, @y, @z].with_tied_components(numbers)
+    Vec3 { x, y, z }
+  }
 }
 
 Vec4<T: Float + Value> is Value {
   component_count = 4 * T.component_count
+  has_tied_components = T.has_tied_components
   is_standard_value = T.is_standard_value
 
   inline fn blend(self, to: Vec4<T>, fraction: F64) -> Vec4<T> {
@@ -192,6 +218,11 @@ Vec4<T: Float + Value> is Value {
     edit part = if axis == 0 { @x } else if axis == 1 { @y } else if axis == 2 { @z } else { @w }
     part.set_component(index % T.component_count, number)
   }
+
+  fn with_tied_components(self, numbers: [F64]) -> Vec4<T>? {
+    [x, y, z, w] = try [@x, @y, @z, @w].with_tied_components(numbers)
+    Vec4 { x, y, z, w }
+  }
 }
 
 // The number that's a fraction of the way from one finite number to another, for writing a `blend`.
@@ -199,10 +230,10 @@ Vec4<T: Float + Value> is Value {
 pub fn lerp(from: F64, to: F64, fraction: F64) -> F64 { numbers.lerp(from, to, fraction) }
 
 // A ready-made `blend`, which moves each component in a straight line, and takes the rest of the
-// value from `from`.
+// value from `from`. Numbers that the type can't hold together are an Overflow too.
 pub fn blend_components<V: Value>(from: V, to: V, fraction: F64) -> V fails Overflow {
   var value = copy from
-  set_straight(edit value, from, to, fraction)
+  set_straight(edit value, from, to, fraction) catch ReadError(_) { fail Overflow {} }
   value
 }
 
@@ -233,13 +264,37 @@ fn has_finite_components<V: Value>(value: V) -> Bool {
   true
 }
 
+// Changes a value's components. Tied ones wait here for `finish`, so that the value never has to
+// hold some new numbers and some old ones.
+type Setter { waiting: List<F64> = [] }
+
+inline fn Setter.set<V: Value>(edit self, edit value: V, index: Int, number: F64) {
+  require 0 <= index < V.component_count
+
+  if V.has_tied_components {
+    while @waiting.size < V.component_count { @waiting.push(value.component(@waiting.size)) }
+    @waiting[index] = number
+  } else {
+    value.set_component(index, number)
+  }
+}
+
+inline fn Setter.finish<V: Value>(self, edit value: V) {
+  if V.has_tied_components and @waiting.size == V.component_count {
+    value = value.with_tied_components(@waiting) else fail ReadError.invalid_value
+  }
+}
+
 // Sets each component of a value to a fraction of the way along the line between two others.
-fn set_straight<V: Value>(edit value: V, from: V, to: V, fraction: F64) fails Overflow {
+fn set_straight<V: Value>(edit value: V, from: V, to: V, fraction: F64) {
+  var setter = Setter {}
   for index in 0..V.component_count {
     number = numbers.lerp(from.component(index), to.component(index), fraction)
     if not number.is_finite() { fail Overflow {} }
-    value.set_component(index, number)
+    setter.set(edit value, index, number)
   }
+
+  setter.finish(edit value)
 }
 
 // Pulls each component of a value into the range that it has in two others. An infinity or a NaN
@@ -248,7 +303,7 @@ inline fn confine<V: Value>(edit value: V, a: V, b: V) {
   claim if succeeds and all_finite(a) and all_finite(b) { is_between(value, a, b) }
 
   // A user's `set_component` may stop short, or move a component that was already in range.
-  var needs_check = false
+  var needs_check = false, setter = Setter {}
   for index in 0..V.component_count {
     invariant if all_finite(a) and all_finite(b) and not needs_check {
       every done in 0..index { is_component_between(value, a, b, done) }
@@ -259,7 +314,7 @@ inline fn confine<V: Value>(edit value: V, a: V, b: V) {
 
     spec earlier = value
     if numbers.passed_bound(number, a.component(index), b.component(index)) is some(bound) {
-      value.set_component(index, bound)
+      setter.set(edit value, index, bound)
       if not V.is_standard_value { needs_check = true }
     }
 
@@ -272,6 +327,7 @@ inline fn confine<V: Value>(edit value: V, a: V, b: V) {
     }
   }
 
+  setter.finish(edit value)
   if needs_check { check_in_range(value, a, b) }
 }
 
