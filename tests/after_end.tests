@@ -62,3 +62,72 @@ test "a turntable comes round to its keys' directions again" {
   expect curve.at(each(120.0, 216.0), :linear).is_near(0.0, 1.0)
   expect extending(first, last, 0.3).at(0.1 * 3.0, :linear).is_near(0.0, 1.0)
 }
+
+test "any turn carries on as its blend does, beside a component or in an array" (
+  start: u16,
+  turn: u8,
+  is_checked: Bool,
+) {
+  first = Shot { aim: facing(start, is_checked, "first"), zoom: 1.0 }
+  last = Shot { aim: facing(Int(start) + 1 + turn % 179, is_checked, "last"), zoom: 2.0 }
+  aims = extending(first.aim, last.aim, 2.0)
+  shots = extending([first], [last], 2.0)
+  for frame in 0..=720 {
+    place = if frame == 0 { (2.0).nextafter(3.0) } else { 2.0 + F64(frame) }
+    own = first.aim.blend(last.aim, place / 2.0)
+    for aim in [aims.at(place, :linear), shots.at(place, :cubic)[0].aim] {
+      expect aim.is_near(own.x, own.y) and aim.label == "last"
+    }
+  }
+}
+
+fn facing(degrees: Int, is_checked: Bool, label: Str) -> Direction {
+  angle = F64(degrees).to_radians()
+  Direction { x: angle.cos(), y: angle.sin(), is_checked, label }
+}
+
+// The table can see its zoom, but not its aim.
+data Shot { aim: Direction, zoom: F64 }
+
+Shot is Value {
+  component_count = 1
+
+  fn blend(self, to: Shot, fraction: F64) -> Shot {
+    Shot { aim: @aim.blend(to.aim, fraction), zoom: lerp(@zoom, to.zoom, fraction) }
+  }
+
+  fn is_valid_in_table(self) -> Bool { @aim.is_valid_in_table() }
+  fn component(self, _index: Int) -> F64 { @zoom }
+  fn set_component(edit self, _index: Int, number: F64) { @zoom = number }
+}
+
+fn expect_own_fade<shown>(to: F64, place: F64) {
+  curve = fade<shown>(1.0, to)
+  own = curve.keys[0].value.blend(curve.keys[1].value, place / 0.1)
+  gain = curve.at(place, :linear)
+  expect gain.factor.is_near(own.factor, 1e-12) and gain.label == "quiet"
+}
+
+test "any fade carries on as its blend does" (decades: u8, widths: u16) {
+  to = (0.1).pow(F64(decades))
+  place = 0.15 + 0.1 * F64(widths)
+  expect_own_fade<0>(to, place)
+  expect_own_fade<1>(to, place)
+}
+
+// Its blend fails unless it's going up, by no more than its reach.
+data Ratchet { number: F64, reach: F64, label: Text }
+
+Ratchet is Value {
+  fn blend(self, to: Ratchet, fraction: F64) -> Ratchet {
+    if not (0.0 <= to.number - @number <= @reach) { fail keyframes.Overflow {} }
+    Ratchet { ..self, number: lerp(@number, to.number, fraction) }
+  }
+}
+
+test "a blend that refuses to go back keeps the label, and one that refuses more keeps its answer" {
+  first = Ratchet { number: 0.0, reach: 4.0, label: "first" }
+  last = Ratchet { number: 1.0, reach: 4.0, label: "last" }
+  expect extending(first, last, 1.0).at(5.0, :linear) == Ratchet { ..last, number: 5.0 }
+  expect extending(first, last, 1.0).at(6.0, :linear) == Ratchet { ..first, number: 6.0 }
+}
