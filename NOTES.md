@@ -1,11 +1,13 @@
 # Notes
 
 ## Open questions
-- What should a key that's outside the limits do? The ticket limits every read, but rules 1 and 2
-  say that a key reads back exactly and that the curve stays in its neighbours' range. The ticket
-  doesn't name those rules, so they win where they clash with it, as "Keys outside the limits" below
-  says. So such a table can return a number outside its limits. Should the limits win instead, or
-  should such a key, and limits that leave a key out, be refused?
+- May a read after the last key, of a user's own type, take one more blend than it did? Rule 11 allows
+  a read 5 ns or a tenth more, and a blend often costs more than that: about 12 ns on 40 for the
+  demo's Camera, 30 to 40 on 70 for a logarithmic gain, and 40 on 110 for a slerp. But two blends can't
+  both follow an easing that's stored in the previous key and avoid giving a slerp equal values, and
+  the table can't see which kind of type it has. So rule 4 wins there.
+- May an array of a user's own values be slower beyond an end? With eight components, a read there
+  takes 7 to 10 ns more than it did, or 15 if it stops at a limit and is checked for rule 13.
 
 ## Rules that must always hold
 1. Reading at a key's position gives that key's value, bit for bit, whatever the marks or limits.
@@ -16,7 +18,8 @@
    added.
 4. Each end follows its own rule. One that refuses never gives a value, and one that extends carries
    on along the blend's own path, even if the blend would come back by another. It holds instead if
-   its segment is a step or its key is eased. The limits then apply to what the end gives.
+   its segment is a step or its key is eased. The limits then apply to what the end gives. Giving
+   an extended value the last key's label mustn't lose the blend's answer.
 5. A lookup takes logarithmic time.
 6. No NaN or infinity gets into a table, or comes out of one, as a position or a numeric component.
    Nor does a value that its type calls invalid, and a blend is never given one.
@@ -27,8 +30,9 @@
 9. No value on one side of a cut's jump affects a read on the other side.
 10. A step read ignores all marks.
 11. A table with no marks gives the answers that it gave before there were marks, bit for bit, if
-    it has no limits. One with no limits gives those that it gave before there were limits, and is
-    slower by at most 5 ns or a tenth, whichever is more.
+    it has no limits. One with no limits gives those that it gave before there were limits. After
+    the last key, a user's own type may round differently. A read is slower than it was by at most
+    5 ns or a tenth, whichever is more, except as the open questions say.
 12. A limit is a value that a key could have, and no component of the floor is above the ceiling's.
 13. A component that would be below the floor's or above the ceiling's gets that limit's number
     exactly, except where that would break another of these rules. The rest of the value is as it
@@ -42,6 +46,7 @@
     never has to hold some new numbers and some old ones.
 
 ## Keys outside the limits
+Rules 1 and 2 win over the limits, as the owner has confirmed.
 - Such a key is accepted, and so are limits that leave a key out. A read at it gives its value.
 - Between two keys, a component stops at the limit if that's in their range. If both keys are beyond
   it, the component gets the number of the one that's nearer to the limit.
@@ -68,8 +73,14 @@
   answer can be off in its last digit.
 - A cubic read calls the blend too, for the rest of the value, and fails if that overflows, even
   where the cubic's own components would fit.
-- After the last key, the extended value has to be valid before the second blend gives it the rest of
-  the last key. If it isn't, the read fails with `:invalid_value`, whatever that blend would do.
+- After the last key, the extended value has to be valid both before and after it's given the rest of
+  the last key. If it isn't, the read fails with `:invalid_value`.
+- If the blend can't go back from the last key, or on from there, it goes straight from the last key
+  to the extended value. If that overflows too, the read gives the extended value as it is, with the
+  previous key's label.
+- A blend that gives NaN for equal or opposite values, in a type with no check, can still give one
+  after the end. That's if the curve comes round to the point that's about 0.0618 of the last segment
+  before its end, or to the opposite one, to within about 1e-8 radians for a slerp of F64s.
 - Where two neighbouring segments differ in width or height by a factor that an F64 can't hold, the
   cubic's slope between them may be inexact. It still stays in range.
 - Just before an eased key, within about 1e-8 of the segment's width, the blend's fraction rounds to

@@ -467,13 +467,44 @@ fn Table.after_end(self, position: P, requested: Interpolation) -> V {
       interpolation = previous.interpolation_in(requested)
       widths = ratio(last.position, position, previous.position, last.position)
       beyond = extended(previous.value, last.value, 1.0 + widths, interpolation)
-
-      // A blend takes whatever it can't move, such as a label, from its first value. Going all the
-      // way from the last key leaves those parts as they are there.
-      extended(last.value, beyond, 1.0, interpolation)
+      with_rest_of_last(previous.value, last.value, beyond, interpolation)
     }
     :hold | :extend => last.value
   }
+}
+
+// A blend takes whatever it can't move, such as a label, from its first value, so `beyond` has the
+// previous key's. Going all the way to it from a value that has the last key's puts that right.
+inline fn with_rest_of_last<V: Value>(
+  previous: V,
+  last: V,
+  take beyond: V,
+  interpolation: Interpolation,
+) -> V {
+  // `beyond` is often equal to the last key. A user's blend, such as a slerp, may give NaN for
+  // equal values, in a number that the table can't see. So it starts from a little way back.
+  if not V.is_standard_value
+      and try_extended(last, previous, run_up, :linear) is some(start)
+      and try_extended(start, beyond, 1.0, interpolation) is some(value) {
+    return value
+  }
+
+  // `beyond` fits its type, even if the blend can't get there from the last key.
+  extended(last, beyond, 1.0, interpolation) catch Overflow(_) { beyond }
+}
+
+// A share of the last segment, about 0.0618. It's far from every simple fraction, so a turn that's
+// read at round positions doesn't come round to it, as it does to a key. It has few enough bits
+// that round numbers still blend exactly.
+const run_up = 1_036_889.0 / 16_777_216.0
+
+inline fn try_extended<V: Value>(
+  from: V,
+  to: V,
+  fraction: F64,
+  interpolation: Interpolation,
+) -> V? {
+  extended(from, to, fraction, interpolation) catch _ { return none }
 }
 
 // Whether there's a segment that starts at `index`, and it isn't a step.
@@ -482,7 +513,7 @@ fn Table.has_slope(self, index: Int, requested: Interpolation) -> Bool {
 }
 
 // The value at a fraction of the way from one value to another, which may be outside their range.
-fn extended<V: Value>(from: V, to: V, fraction: F64, interpolation: Interpolation) -> V {
+inline fn extended<V: Value>(from: V, to: V, fraction: F64, interpolation: Interpolation) -> V {
   check_components<V>(interpolation)
   if not fraction.is_finite() { fail Overflow {} }
 

@@ -13,11 +13,26 @@ pub fn lerp(from: F64, to: F64, fraction: F64) -> F64 {
   (base, share) = if fraction < 1.0 { (from, fraction) } else { (to, fraction - 1.0) }
   var number = base + (to - from) * share
   if not number.is_finite() {
+    // It arrives even at an infinity, such as the logarithm of 0.
+    if fraction == 1.0 { return to }
     number = 2.0 * (base / 2.0 + (to / 2.0 - from / 2.0) * share)
   }
 
-  if 0.0 <= fraction <= 1.0 { number.clamp(min(from, to), max(from, to)) } else { number }
+  // Only rounding can take it out of range, and at 1 there's none.
+  if 0.0 <= fraction < 1.0 { number.clamp(lower(from, to), higher(from, to)) } else { number }
 }
+
+// These are quicker than `min` and `max`, which also look for NaN and order zeros.
+fn lower(a: F64, b: F64) -> F64 {
+  if a < b { a } else { b }
+}
+
+fn higher(a: F64, b: F64) -> F64 {
+  if a > b { a } else { b }
+}
+
+// Whether a number is between two finite bounds, in either order.
+pub fn is_in_range(number: F64, a: F64, b: F64) -> Bool { lower(a, b) <= number <= higher(a, b) }
 
 // The nearer of two bounds, in either order, if a number is outside them.
 pub fn passed_bound(number: F64, a: F64, b: F64) -> F64? {

@@ -9,6 +9,7 @@ test "lerp doesn't round past its end, as the plain formula does" {
 test "lerp arrives exactly, as the plain formula doesn't" {
   expect lerp(3.0, 0.1, 1.0) == 0.1
   expect lerp(-1e16, 0.5, 1.0) == 0.5
+  expect lerp(3.0, -F64.infinity(), 1.0) == -F64.infinity()
 }
 
 test "that holds for any two numbers, and it carries on in the same direction" (

@@ -10,7 +10,8 @@ pub data Overflow {}
 pub trait Value: Copy + Owned {
   // The value that's a fraction of the way from this one to another. Between keys, the fraction
   // is from 0 to 1. To extend a curve, it's below 0 before the start, and above 1 after the end.
-  // At 1, whatever the blend can move has to arrive at `to`.
+  // At 1, whatever the blend can move has to arrive at `to`. After the end, the table also blends a
+  // little way back from the last key, and from there to the extended value.
   blend(self, to: Self, fraction: F64) -> Self fails Overflow uses nothing
 
   // Whether a table may hold or return this value. It's only asked if the components are finite.
@@ -114,8 +115,8 @@ Text is Value {
   fn blend(self, _to: Text, _fraction: F64) -> Text { self }
 }
 
-// An array's blend, a vector's and `confine` are inline because a call of one slows a read by a
-// tenth or more. `Table.at` mustn't be, or each of a program's reads gets a copy of them all.
+// The parts of a read that are inline, such as an array's blend, would slow it by a tenth or more
+// as calls. `Table.at` mustn't be inline, or each of a program's reads gets a copy of them all.
 Array<T: Value, n> is Value {
   component_count = n * T.component_count
   has_tied_components = T.has_tied_components
@@ -286,7 +287,7 @@ inline fn Setter.finish<V: Value>(self, edit value: V) {
 }
 
 // Sets each component of a value to a fraction of the way along the line between two others.
-fn set_straight<V: Value>(edit value: V, from: V, to: V, fraction: F64) {
+inline fn set_straight<V: Value>(edit value: V, from: V, to: V, fraction: F64) {
   var setter = Setter {}
   for index in 0..V.component_count {
     number = numbers.lerp(from.component(index), to.component(index), fraction)
@@ -300,42 +301,35 @@ fn set_straight<V: Value>(edit value: V, from: V, to: V, fraction: F64) {
 // Pulls each component of a value into the range that it has in two others. An infinity or a NaN
 // isn't a rounding error, and so is refused instead.
 inline fn confine<V: Value>(edit value: V, a: V, b: V) {
+  if not is_in_range(value, a, b) { pull_into_range(edit value, a, b) }
+}
+
+fn pull_into_range<V: Value>(edit value: V, a: V, b: V) {
   claim if succeeds and all_finite(a) and all_finite(b) { is_between(value, a, b) }
 
-  // A user's `set_component` may stop short, or move a component that was already in range.
-  var needs_check = false, setter = Setter {}
+  var setter = Setter {}
   for index in 0..V.component_count {
-    invariant if all_finite(a) and all_finite(b) and not needs_check {
-      every done in 0..index { is_component_between(value, a, b, done) }
-    }
-
     number = value.component(index)
     if not number.is_finite() { fail Overflow {} }
-
-    spec earlier = value
     if numbers.passed_bound(number, a.component(index), b.component(index)) is some(bound) {
       setter.set(edit value, index, bound)
-      if not V.is_standard_value { needs_check = true }
-    }
-
-    prove if not needs_check {
-      every done in 0..index { identical(value.component(done), earlier.component(done)) }
-    }
-
-    prove if all_finite(a) and all_finite(b) and not needs_check {
-      is_component_between(value, a, b, index)
     }
   }
 
   setter.finish(edit value)
-  if needs_check { check_in_range(value, a, b) }
+
+  // A user's `set_component` may stop short, or move a component that was already in range.
+  if not is_in_range(value, a, b) { fail ReadError.invalid_value }
 }
 
-fn check_in_range<V: Value>(value: V, a: V, b: V) {
+inline fn is_in_range<V: Value>(value: V, a: V, b: V) -> Bool {
+  claim if all_finite(a) and all_finite(b) { result == is_between(value, a, b) }
+
   for index in 0..V.component_count {
-    (from, to) = (a.component(index), b.component(index))
-    if not (min(from, to) <= value.component(index) <= max(from, to)) {
-      fail ReadError.invalid_value
+    if not numbers.is_in_range(value.component(index), a.component(index), b.component(index)) {
+      return false
     }
   }
+
+  true
 }

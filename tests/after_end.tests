@@ -131,3 +131,25 @@ test "a blend that refuses to go back keeps the label, and one that refuses more
   expect extending(first, last, 1.0).at(5.0, :linear) == Ratchet { ..last, number: 5.0 }
   expect extending(first, last, 1.0).at(6.0, :linear) == Ratchet { ..first, number: 6.0 }
 }
+
+// Each key has a rating of its own, which its check holds it to.
+data Load { amount: F64, rating: F64 }
+
+Load is Value {
+  fn blend(self, to: Load, fraction: F64) -> Load {
+    Load { ..self, amount: lerp(@amount, to.amount, fraction) }
+  }
+
+  fn is_valid_in_table(self) -> Bool { @amount <= @rating }
+}
+
+test "an extended value still has to be valid with the rest of the last key" {
+  curve = extending(Load { amount: 0.0, rating: 100.0 }, Load { amount: 1.0, rating: 4.0 }, 1.0)
+  expect curve.at(4.0, :linear) == Load { amount: 4.0, rating: 4.0 }
+  expect curve.at(5.0, :linear) fails :invalid_value
+}
+
+test "a value that's only invalid on the way back from the last key doesn't fail a read" {
+  curve = extending(Load { amount: 8.0, rating: 8.0 }, Load { amount: 4.0, rating: 4.0 }, 1.0)
+  expect curve.at(1.5, :linear) == Load { amount: 2.0, rating: 4.0 }
+}
