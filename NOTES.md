@@ -21,8 +21,10 @@
    its segment is a step or its key is eased. The limits then apply to what the end gives. Giving
    an extended value the last key's label mustn't lose the blend's answer.
 5. A lookup takes logarithmic time.
-6. No NaN or infinity gets into a table, or comes out of one, as a position or a numeric component.
-   Nor does a value that its type calls invalid, and a blend is never given one.
+6. No NaN or infinity gets into a table, or comes out of one, as a numeric component. Nor does a
+   value that its type calls invalid, and a blend is never given one. A key's position holds no NaN,
+   and its own measure decides the rest: it's valid if its distance to itself is 0. So a plain
+   infinity is refused, as 0 is on a logarithmic scale, but one measured by reciprocals is accepted.
 7. A key is never lost or overwritten by accident, and a refused edit changes nothing. No
    edit changes an end's rule. Replacing a value keeps the key's marks, and replacing the marks
    keeps its value. Only `set_limits` changes the limits, and it changes nothing else.
@@ -57,7 +59,6 @@ Rules 1 and 2 win over the limits, as the owner has confirmed.
 ## Other rules
 - 0.0 and -0.0 are the same position. `set` keeps the position that was there, and changes only the
   value. `set_marks` keeps it too.
-- A key's position is valid if its distance to itself is 0, so a logarithmic scale refuses 0.
 - A distance between keys is checked when a read needs it, and not when a key is added. Otherwise,
   whether a key was accepted could depend on the order of adding. Keys that are 0 apart fail only
   the reads between them or extended from them, and not a cubic in the next segment.

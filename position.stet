@@ -6,7 +6,8 @@ part of keyframes
 // order of the type's `<`.
 pub trait Position: Ordered + Copy + Owned {
   // How far it is from here to a position that isn't earlier. The unit is yours to choose, since a
-  // table only divides one distance by another.
+  // table only divides one distance by another. A key can be at any position that's 0 from itself,
+  // even an infinite one.
   distance_to(self, later: Self) -> F64 uses nothing
 
   // Half of that, which is only asked for when a distance is infinite. A type needs its own only if
@@ -36,8 +37,8 @@ Moment is Position {
   fn distance_to(self, later: Moment) -> F64 { F64(later.micros() - @micros()) }
 }
 
-// A key needs a position that can be ordered and measured from. That rules out NaN and the
-// infinities, and whatever a type's own measure doesn't cover, such as 0 on a logarithmic scale.
+// A key needs a position that can be ordered and measured from. That rules out NaN, and whatever
+// the type's own measure doesn't cover, such as a plain infinity, or 0 on a logarithmic scale.
 fn can_have_key<P: Position>(position: P) -> Bool {
   position == position and position.distance_to(position) == 0.0
 }

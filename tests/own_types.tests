@@ -21,6 +21,25 @@ test "positions are measured in their own way" {
   expect gain.add(each(Hertz(0.0), Hertz(-1.0)), 0.0) fails :invalid_position
 }
 
+// The distance that a lens is focused at, which is measured by its reciprocal.
+type Focus = distinct F64
+
+Focus is Position {
+  fn distance_to(self, later: Focus) -> F64 { 1.0 / F64(self) - 1.0 / F64(later) }
+}
+
+test "a position's own measure decides whether a key can be at infinity" {
+  far = F64.infinity()
+  var ring = Table<Focus, F64>.new()
+  ring.add(1.0, 0.0)
+  ring.add(Focus(far), 10.0)
+  expect ring.at(2.0, :linear) == 5.0 and ring.at(Focus(far), :linear) == 10.0
+  expect ring.add(0.0, 0.0) fails :invalid_position
+
+  var plain = Table<F64, F64>.new()
+  expect plain.add(far, 10.0) fails :invalid_position
+}
+
 // These are in order of their shot first, even if their seconds are NaN.
 data Timecode { shot: i16, seconds: F64 }
 Timecode is Ordered
