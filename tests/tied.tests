@@ -102,6 +102,34 @@ test "pulling one component into range mustn't push another out" {
   expect curve.at(7.5, :linear) fails :invalid_value
 }
 
+// Setting its start moves its end too, and here the start is set first.
+data Clip { start: F64, end: F64 }
+
+Clip is Value {
+  component_count = 2
+
+  fn blend(self, to: Clip, fraction: F64) -> Clip {
+    Clip { start: lerp(@start, to.start, fraction), end: lerp(@end, to.end, fraction) }
+  }
+
+  fn component(self, index: Int) -> F64 { [@start, @end][index] }
+
+  fn set_component(edit self, index: Int, number: F64) {
+    @end = if index == 1 { number } else { @end + number - @start }
+    if index == 0 { @start = number }
+  }
+}
+
+test "stopping one component at a limit mustn't push a later one out of range, or to infinity" {
+  var curve = extending([Clip { start: 0.0, end: 10.0 }, Clip { start: 10.0, end: 12.0 }])
+  curve.set_limits(floor: Clip { start: 8.0, end: 0.0 })
+  expect curve.at(1.0, :linear) == Clip { start: 8.0, end: 12.0 }
+
+  var huge = extending([Clip { start: 0.0, end: 1e308 }])
+  huge.set_limits(floor: Clip { start: 1e308, end: 0.0 })
+  expect huge.at(1.0, :linear) fails :invalid_value
+}
+
 test "every band of a long array has to reach the floor" {
   var floor = [sticky(band(0.0, 2.0)); 12]
   var curve = extending([floor])
