@@ -353,10 +353,11 @@ pub fn Table.at(self, position: P, interpolation: Interpolation) -> V fails Read
 // What the limits make of a value that was read after `index` keys, and isn't at a key.
 inline fn Table.limited(self, take value: V, index: Size, requested: Interpolation) -> V {
   claim if @is_within_limits(old value) { succeeds and identical(result, old value) }
-  claim if succeeds and 0 < index < @keys.size {
-    from = @keys[index - 1].value
-    to = @keys[index].value
-    if is_between(old value, from, to) { is_between(result, from, to) }
+  claim succeeds or (not V.is_standard_value and (fails Overflow or fails ReadError.invalid_value))
+  claim if succeeds and is_valid_value(old value) and @is_in_range_at(old value, index) {
+    is_valid_value(result)
+      and @is_in_range_at(result, index)
+      and (if @limits_win_at(index) { @is_within_limits(result) })
   }
 
   // Any other value might be out of a step's range, and a cut mustn't look across to see.
@@ -368,31 +369,68 @@ inline fn Table.limited(self, take value: V, index: Size, requested: Interpolati
 // Stops each component that's beyond a limit, in a value that was read after `index` keys. Returns
 // whether there was one.
 inline fn Table.stop_at_limits(self, edit value: V, index: Size) -> Bool {
-  claim if @is_within_limits(old value) { succeeds and not result and identical(value, old value) }
+  claim if @is_within_limits(old value) { succeeds and not result }
+  claim if succeeds and not result { identical(value, old value) }
+  claim succeeds or (not V.is_standard_value and (fails Overflow or fails ReadError.invalid_value))
+  claim if succeeds and all_finite(old value) and @is_in_range_at(old value, index) {
+    every component in 0..V.component_count {
+      @is_settled(value.component(component), component, index)
+    }
+  }
 
-  var has_stopped = false, meant = [0.0; few_components], setter = Setter {}
+  var has_stopped = false, has_strayed = false, meant = [0.0; few_components], setter = Setter {}
   for component in 0..V.component_count {
+    invariant has_stopped or (identical(value, old value) and setter.waiting.is_empty())
+    invariant if @is_within_limits(old value) { not has_stopped }
+    invariant if V.is_standard_value
+        and all_finite(old value)
+        and @is_in_range_at(old value, index) {
+      every other in 0..V.component_count {
+        if other < component {
+          @is_settled(value.component(other), other, index)
+        } else {
+          identical(value.component(other), (old value).component(other))
+        }
+      }
+    }
+
     var number = value.component(component)
     if @stop_for(number, component, index) is some(stop) {
       number = stop
-      setter.set(edit value, component, stop)
+      setter.set_exactly(edit value, component, stop)
       has_stopped = true
+    } else if has_stopped and not V.is_standard_value and @is_astray(number, component, index) {
+      has_strayed = true
     }
 
     if component < few_components { meant[component] = number }
   }
 
   setter.finish(edit value)
-  if has_stopped and not (V.is_standard_value or is_as_meant(value, meant)) {
+  if has_stopped and not V.is_standard_value and (has_strayed or not is_as_meant(value, meant)) {
     @check_stopped(edit value, index)
   }
 
   has_stopped
 }
 
+// Whether stopping an earlier component has pushed this one out of its keys' range, or to infinity.
+inline fn Table.is_astray(self, number: F64, component: Int, index: Size) -> Bool {
+  require 0 <= component < V.component_count
+
+  if not (0 < index < @keys.size) { return not number.is_finite() }
+  from = @keys[index - 1].value.component(component)
+  to = @keys[index].value.component(component)
+  not numbers.is_in_range(number, from, to)
+}
+
 // The number that a component stops at, or none if it's within the limits.
 inline fn Table.stop_for(self, number: F64, component: Int, index: Size) -> F64? {
   require 0 <= component < V.component_count
+
+  claim if result is some(stop) {
+    @is_settled(stop, component, index) and can_hold<V>(component, stop)
+  }
 
   limits = try @limits
   limit = if limits.floor is some(floor) and number < floor.component(component) {
@@ -412,6 +450,13 @@ inline fn Table.stop_for(self, number: F64, component: Int, index: Size) -> F64?
 
 // A user's `set_component` may stop short, or move another component.
 fn Table.check_stopped(self, edit value: V, index: Size) {
+  claim succeeds or fails Overflow or fails ReadError.invalid_value
+  claim if succeeds {
+    every component in 0..V.component_count {
+      @is_settled(value.component(component), component, index)
+    }
+  }
+
   if 0 < index < @keys.size {
     confine(edit value, @keys[index - 1].value, @keys[index].value)
   }
@@ -544,6 +589,7 @@ inline fn Table.between(self, index: Int, position: P, requested: Interpolation)
   }
 
   confine(edit value, from.value, to.value)
+  prove is_between(value, from.value, to.value)
   check_blended(value)
   value
 }
@@ -727,17 +773,44 @@ spec fn are_in_order<V: Value>(floor: V?, ceiling: V?) -> Bool {
 
 spec fn Table.is_within_limits(self, value: V) -> Bool {
   if @limits is some(limits) {
-    every index in 0..V.component_count { limits.allows(value, index) }
+    every index in 0..V.component_count { limits.allows(value.component(index), index) }
   } else {
     true
   }
 }
 
-spec fn Limits.allows(self, value: V, index: Int) -> Bool {
+spec fn Limits.allows(self, number: F64, index: Int) -> Bool {
   require 0 <= index < V.component_count
 
-  (if @floor is some(floor) { floor.component(index) <= value.component(index) })
-    and (if @ceiling is some(ceiling) { value.component(index) <= ceiling.component(index) })
+  (if @floor is some(floor) { floor.component(index) <= number })
+    and (if @ceiling is some(ceiling) { number <= ceiling.component(index) })
+}
+
+// If it was read between two keys, after `index` of them, it's in their range.
+spec fn Table.is_in_range_at(self, value: V, index: Size) -> Bool {
+  if 0 < index < @keys.size {
+    is_between(value, @keys[index - 1].value, @keys[index].value)
+  }
+}
+
+// A read after `index` keys is beyond an end, or between two keys that are within the limits.
+spec fn Table.limits_win_at(self, index: Size) -> Bool {
+  if 0 < index < @keys.size {
+    @is_within_limits(@keys[index - 1].value) and @is_within_limits(@keys[index].value)
+  }
+}
+
+// A read after `index` keys may return this number as a component.
+spec fn Table.is_settled(self, number: F64, component: Int, index: Size) -> Bool {
+  require 0 <= component < V.component_count
+
+  number.is_finite()
+    and (if 0 < index < @keys.size {
+      from = @keys[index - 1].value.component(component)
+      to = @keys[index].value.component(component)
+      from <= number <= to or to <= number <= from
+    })
+    and (if @limits is some(limits) and @limits_win_at(index) { limits.allows(number, component) })
 }
 
 // Every key of one list is in the other, unless it's at the position that was edited.

@@ -36,6 +36,8 @@ pub fn is_in_range(number: F64, a: F64, b: F64) -> Bool { lower(a, b) <= number 
 
 // The nearer of two bounds, in either order, if a number is outside them.
 pub fn passed_bound(number: F64, a: F64, b: F64) -> F64? {
+  claim if result is some(bound) { identical(bound, a) or identical(bound, b) }
+
   (low, high) = (min(a, b), max(a, b))
   if number < low { low } else if number > high { high } else { none }
 }

@@ -70,6 +70,11 @@ F32 is Value {
   fn component(self, _index: Int) -> F64 { F64(self) }
 
   fn set_component(edit self, _index: Int, number: F64) {
+    claim every held: F32 {
+      if identical(number, F64(held)) and number.is_finite() { succeeds and F64(self) == number }
+    }
+
+    prove every held: F32 { F64(held).is_finite() == held.is_finite() }
     rounded = F32(number)
     if not rounded.is_finite() { fail Overflow {} }
     self = rounded
@@ -280,6 +285,24 @@ inline fn Setter.set<V: Value>(edit self, edit value: V, index: Int, number: F64
   }
 }
 
+// Sets a number that came from another value, so that even an F32 or a u8 doesn't round it.
+inline fn Setter.set_exactly<V: Value>(edit self, edit value: V, index: Int, number: F64) {
+  require 0 <= index < V.component_count
+  proved require can_hold<V>(index, number)
+
+  claim if V.is_standard_value and number.is_finite() {
+    succeeds and value.component(index) == number
+  }
+
+  @set(edit value, index, number)
+}
+
+spec fn can_hold<V: Value>(index: Int, number: F64) -> Bool {
+  require 0 <= index < V.component_count
+
+  any value: V { identical(value.component(index), number) }
+}
+
 inline fn Setter.finish<V: Value>(self, edit value: V) {
   if V.has_tied_components and @waiting.size == V.component_count {
     value = value.with_tied_components(@waiting) else fail ReadError.invalid_value
@@ -306,13 +329,15 @@ inline fn confine<V: Value>(edit value: V, a: V, b: V) {
 
 fn pull_into_range<V: Value>(edit value: V, a: V, b: V) {
   claim if succeeds and all_finite(a) and all_finite(b) { is_between(value, a, b) }
+  claim succeeds or fails Overflow or fails ReadError.invalid_value
+  claim if V.is_standard_value and all_finite(a) and all_finite(b) { succeeds or fails Overflow }
 
   var setter = Setter {}
   for index in 0..V.component_count {
     number = value.component(index)
     if not number.is_finite() { fail Overflow {} }
     if numbers.passed_bound(number, a.component(index), b.component(index)) is some(bound) {
-      setter.set(edit value, index, bound)
+      setter.set_exactly(edit value, index, bound)
     }
   }
 

@@ -108,19 +108,22 @@ pub fn read_camera(
 }
 
 // Whatever the measure says, a blend gets a finite fraction. That's at most 0 before the start,
-// from 0 to 1 between keys, and at least 1 after the end.
+// from 0 to 1 between keys, and at least 1 after the end, unless it's going back from the last key.
 pub fn read_by_any_measure(
   curve: Table<Unruly, Wild>,
   position: Unruly,
   interpolation: Interpolation,
 ) -> Wild {
-  claim before Wild.blend(_, _, fraction) {
+  claim before Wild.blend(from, to, fraction) {
     if is_inside(curve, position) {
       0.0 <= fraction <= 1.0
     } else if position < curve.keys[0].position {
       fraction <= 0.0 and fraction.is_finite()
     } else {
-      fraction >= 1.0 and fraction.is_finite()
+      (fraction >= 1.0 and fraction.is_finite())
+        or (0.0 < fraction < 0.1
+          and identical(from, curve.keys[curve.keys.size - 1].value)
+          and identical(to, curve.keys[curve.keys.size - 2].value))
     }
   }
 
@@ -157,7 +160,7 @@ pub fn extend_in_order(
 }
 
 // The user's code is never given a value that it shouldn't have to handle, and a read is refused as
-// invalid exactly when the check has refused something.
+// invalid exactly when the check has refused its last value. Only after the end can it try another.
 pub fn read_by_any_check(
   curve: Table<Unruly, Wild>,
   position: Unruly,
@@ -165,7 +168,10 @@ pub fn read_by_any_check(
 ) -> Wild {
   claim before Wild.blend(from, to, _) { from.number != from.banned and to.number != to.banned }
   claim before Wild.is_valid_in_table(value) { value.number.is_finite() }
-  claim (fails :invalid_value) == Wild.is_valid_in_table returned false
+  claim (fails :invalid_value) == last Wild.is_valid_in_table returned false
+  claim if Wild.is_valid_in_table returned false {
+    fails :invalid_value or is_after_end(curve, position)
+  }
 
   curve.at(position, interpolation)
 }
@@ -177,14 +183,14 @@ pub fn read_with_little_work(
   position: Unruly,
   interpolation: Interpolation,
 ) -> Wild {
-  spec is_after_end = curve.keys.last() is some(last) and position > last.position
+  spec blends = if is_after_end(curve, position) { 4 } else { 1 }
   spec has_limits = curve.limits is not none
 
   claim Unruly.distance_to.calls.size <= 6
   claim Unruly.half_distance_to.calls.size <= 6
-  claim Wild.blend.calls.size <= if is_after_end { 2 } else { 1 }
-  claim Wild.component.calls.size <= if has_limits { 18 } else { 9 }
-  claim Wild.is_valid_in_table.calls.size <= 1 + Int(is_after_end) + Int(has_limits)
+  claim Wild.blend.calls.size <= blends
+  claim Wild.component.calls.size <= if has_limits { 27 } else { 14 }
+  claim Wild.is_valid_in_table.calls.size <= blends + Int(has_limits)
 
   curve.at(position, interpolation)
 }
@@ -193,4 +199,8 @@ spec fn is_inside<P: Position, V: Value>(curve: Table<P, V>, position: P) -> Boo
   curve.keys.first() is some(first)
     and curve.keys.last() is some(last)
     and first.position < position < last.position
+}
+
+spec fn is_after_end<P: Position, V: Value>(curve: Table<P, V>, position: P) -> Bool {
+  curve.keys.last() is some(last) and position > last.position
 }
