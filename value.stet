@@ -288,9 +288,8 @@ inline fn Setter.set<V: Value>(edit self, edit value: V, index: Int, number: F64
 // Sets a number that came from another value, so that even an F32 or a u8 doesn't round it.
 inline fn Setter.set_exactly<V: Value>(edit self, edit value: V, index: Int, number: F64) {
   require 0 <= index < V.component_count
-  proved require can_hold<V>(index, number)
 
-  claim if V.is_standard_value and number.is_finite() {
+  claim if V.is_standard_value and number.is_finite() and can_hold<V>(index, number) {
     succeeds and value.component(index) == number
   }
 
