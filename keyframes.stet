@@ -526,6 +526,8 @@ inline fn with_rest_of_last<V: Value>(
   take beyond: V,
   interpolation: Interpolation,
 ) -> V {
+  claim if succeeds and is_valid_value(old beyond) { is_valid_value(result) }
+
   // `beyond` is often equal to the last key. A user's blend, such as a slerp, may give NaN for
   // equal values, in a number that the table can't see. So it starts from a little way back.
   if not V.is_standard_value
