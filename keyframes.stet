@@ -527,6 +527,9 @@ inline fn with_rest_of_last<V: Value>(
   interpolation: Interpolation,
 ) -> V {
   claim if succeeds and is_valid_value(old beyond) { is_valid_value(result) }
+  claim succeeds
+    or (fails ReadError.no_components and interpolation == :cubic and V.component_count == 0)
+    or (fails ReadError.invalid_value and not V.is_standard_value)
 
   // `beyond` is often equal to the last key. A user's blend, such as a slerp, may give NaN for
   // equal values, in a number that the table can't see. So it starts from a little way back.
@@ -551,6 +554,8 @@ inline fn try_extended<V: Value>(
   fraction: F64,
   interpolation: Interpolation,
 ) -> V? {
+  claim if result is some(value) { is_valid_value(value) }
+
   extended(from, to, fraction, interpolation) catch _ { return none }
 }
 
@@ -561,6 +566,12 @@ fn Table.has_slope(self, index: Int, requested: Interpolation) -> Bool {
 
 // The value at a fraction of the way from one value to another, which may be outside their range.
 inline fn extended<V: Value>(from: V, to: V, fraction: F64, interpolation: Interpolation) -> V {
+  claim if succeeds { is_valid_value(result) }
+  claim succeeds
+    or fails Overflow
+    or (fails ReadError.no_components and interpolation == :cubic and V.component_count == 0)
+    or (fails ReadError.invalid_value and not V.is_standard_value)
+
   check_components<V>(interpolation)
   if not fraction.is_finite() { fail Overflow {} }
 
