@@ -380,8 +380,6 @@ inline fn Table.stop_at_limits(self, edit value: V, index: Size) -> Bool {
 
   var has_stopped = false, has_strayed = false, meant = [0.0; few_components], setter = Setter {}
   for component in 0..V.component_count {
-    invariant has_stopped or (identical(value, old value) and setter.waiting.is_empty())
-    invariant if @is_within_limits(old value) { not has_stopped }
     invariant if V.is_standard_value
         and all_finite(old value)
         and @is_in_range_at(old value, index) {

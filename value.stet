@@ -70,6 +70,7 @@ F32 is Value {
   fn component(self, _index: Int) -> F64 { F64(self) }
 
   fn set_component(edit self, _index: Int, number: F64) {
+    // A number that came from an F32 goes back unchanged.
     claim every held: F32 {
       if identical(number, F64(held)) and number.is_finite() { succeeds and F64(self) == number }
     }
@@ -260,6 +261,12 @@ spec fn is_component_between<V: Value>(value: V, a: V, b: V, index: Int) -> Bool
     or b.component(index) <= value.component(index) <= a.component(index)
 }
 
+spec fn can_hold<V: Value>(index: Int, number: F64) -> Bool {
+  require 0 <= index < V.component_count
+
+  any value: V { identical(value.component(index), number) }
+}
+
 fn has_finite_components<V: Value>(value: V) -> Bool {
   claim result == all_finite(value)
 
@@ -294,12 +301,6 @@ inline fn Setter.set_exactly<V: Value>(edit self, edit value: V, index: Int, num
   }
 
   @set(edit value, index, number)
-}
-
-spec fn can_hold<V: Value>(index: Int, number: F64) -> Bool {
-  require 0 <= index < V.component_count
-
-  any value: V { identical(value.component(index), number) }
 }
 
 inline fn Setter.finish<V: Value>(self, edit value: V) {
