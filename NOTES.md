@@ -1,13 +1,15 @@
 # Notes
 
 ## Open questions
-- May a read after the last key, of a user's own type, take one more blend than it did? Rule 11 allows
-  a read 5 ns or a tenth more, and a blend often costs more than that: about 12 ns on 40 for the
-  demo's Camera, 30 to 40 on 70 for a logarithmic gain, and 40 on 110 for a slerp. But two blends can't
-  both follow an easing that's stored in the previous key and avoid giving a slerp equal values, and
-  the table can't see which kind of type it has. So rule 4 wins there.
+- May a read after the last key, of a user's own type, take a third blend? Rule 11 allows a read 5 ns
+  or a tenth more, and a blend often costs more than that. The demo's Camera goes from 36 ns to 47, a
+  logarithmic gain from 60 or 72 to 95, and a slerp from 100 to 135. But two blends can't both follow
+  an easing that's stored in the previous key and avoid giving a slerp equal values, and the table
+  can't see which kind of type it has. So rule 4 wins there.
+- May that third blend be given the last two keys in reverse? A blend that panics for that order, as
+  one that subtracts unsigned counts would, now panics after the last key. One that fails is fine.
 - May an array of a user's own values be slower beyond an end? With eight components, a read there
-  takes 7 to 10 ns more than it did, or 15 if it stops at a limit and is checked for rule 13.
+  takes up to 10 ns more than it did, or 19 if it stops at a limit and is checked for rule 13.
 
 ## Rules that must always hold
 1. Reading at a key's position gives that key's value, bit for bit, whatever the marks or limits.
