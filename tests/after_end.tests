@@ -153,3 +153,19 @@ test "a value that's only invalid on the way back from the last key doesn't fail
   curve = extending(Load { amount: 8.0, rating: 8.0 }, Load { amount: 4.0, rating: 4.0 }, 1.0)
   expect curve.at(1.5, :linear) == Load { amount: 2.0, rating: 4.0 }
 }
+
+// Its blend takes a shortcut at 1, which brings along the label of `to`.
+data Pose { label: Text, number: F64 }
+
+Pose is Value {
+  fn blend(self, to: Pose, fraction: F64) -> Pose {
+    if fraction == 1.0 { return to }
+    Pose { ..self, number: lerp(@number, to.number, fraction) }
+  }
+}
+
+test "a blend that returns `to` whole at 1 gets the previous key's label after the end" {
+  curve = extending(Pose { label: "walk", number: 0.0 }, Pose { label: "run", number: 10.0 }, 1.0)
+  expect curve.at(1.0, :linear) == Pose { label: "run", number: 10.0 }
+  expect curve.at(1.5, :linear) == Pose { label: "walk", number: 15.0 }
+}

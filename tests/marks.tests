@@ -1,5 +1,5 @@
 // Keys that have their own interpolation, or are eased. These tests see only what a user would.
-import keyframes { Interpolation, KeyError, Keyframe, MarkError, Marks, Table }
+import keyframes { Interpolation, KeyError, Keyframe, MarkError, Marks, Table, Value }
 
 const step = Marks { interpolation: :step }
 const linear = Marks { interpolation: :linear }
@@ -148,4 +148,23 @@ test "marks outlast a refused edit, and go when they're cleared or their key is 
   expect curve.remove(10.0) == 10.0
   curve.set(10.0, 10.0)
   expect_reads(each(cleared, curve), :linear, [(5.0, 5.0), (15.0, 20.0)])
+}
+
+// Its blend holds still until the fraction reaches 1.
+data Switch { is_on: Bool }
+
+Switch is Value {
+  fn blend(self, to: Switch, fraction: F64) -> Switch {
+    if fraction < 1.0 { self } else { to }
+  }
+}
+
+test "a blend that holds still until 1 jumps just before an eased key" {
+  var curve = Table<F64, Switch>.new(before: :extend, after: :extend)
+  curve.add(0.0, Switch { is_on: false })
+  curve.add(3600.0, Switch { is_on: true }, eased)
+  places = [3599.999, 3599.999999]
+  expect places.map(place => curve.at(place, :linear).is_on) == [false, true]
+  curve.set_marks(3600.0, Marks {})
+  expect places.map(place => curve.at(place, :linear).is_on) == [false, false]
 }

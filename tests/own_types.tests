@@ -40,6 +40,15 @@ test "a position's own measure decides whether a key can be at infinity" {
   expect plain.add(far, 10.0) fails :invalid_position
 }
 
+test "a segment that ends at infinity is read by the position's own measure" {
+  var ring = Table<Focus, F64>.new(before: :extend, after: :extend)
+  ring.add(1.0, 0.0)
+  ring.add(2.0, 4.0)
+  ring.add(Focus(F64.infinity()), 10.0)
+  expect ring.at(4.0, :linear).is_near(7.0, 1e-12)
+  expect ring.at(4.0, :cubic).is_near(6.85, 1e-12)
+}
+
 // These are in order of their shot first, even if their seconds are NaN.
 data Timecode { shot: i16, seconds: F64 }
 Timecode is Ordered
@@ -198,6 +207,26 @@ test "a cubic needs components, and takes them from the keys and not from the bl
   expect bearings.at(0.5, :cubic) fails :no_components
   expect bearings.at(1.0, :cubic).degrees == 30.0
   expect sloppy_curve(0.25).at(0.5, :cubic) == Sloppy { number: 1.5 }
+}
+
+// Its blend always fails.
+data Unblendable { number: F64 }
+
+Unblendable is Value {
+  component_count = 1
+
+  fn blend(self, _to: Unblendable, _fraction: F64) -> Unblendable { fail keyframes.Overflow {} }
+  fn component(self, _index: Int) -> F64 { @number }
+  fn set_component(edit self, _index: Int, number: F64) { @number = number }
+}
+
+test "a cubic fails if the blend does, but a step or a key needs no blend" {
+  var curve = Table<F64, Unblendable>.new(before: :extend, after: :extend)
+  curve.add(0.0, Unblendable { number: 1.0 })
+  curve.add(10.0, Unblendable { number: 3.0 })
+  expect curve.at(5.0, :cubic) fails :overflow
+  expect curve.at(5.0, :step).number == 1.0
+  expect curve.at(10.0, :cubic).number == 3.0
 }
 
 test "a linear curve is extended by the blend, and a cubic's components by a straight line" {

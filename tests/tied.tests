@@ -51,6 +51,51 @@ test "a band stops at a floor or a ceiling" {
   expect curve.at(20.0, interpolation) == band(38.0, 40.0)
 }
 
+// Eight bands have as many components as the quick check after a stop covers, and nine have more.
+test "one band of a long array can stop at a higher floor than the rest" {
+  expect_last_stops_alone<8>()
+  expect_last_stops_alone<9>()
+}
+
+fn expect_last_stops_alone<n>() {
+  require n > 0
+
+  var floor = [band(0.0, 2.0); n], between = [band(20.0, 22.0); n]
+  floor[n - 1] = band(25.0, 26.0)
+  between[n - 1] = band(25.0, 26.0)
+  var curve = extending([[band(10.0, 12.0); n], [band(30.0, 32.0); n]])
+  curve.set_limits(floor)
+  expect curve.at(5.0, :linear) == between
+  expect curve.at(-10.0, :linear) == floor
+}
+
+// A band with a label, whose blend is 50 too high.
+data Forecast { low: F64, high: F64, label: Text }
+
+Forecast is Value {
+  component_count = 2
+  has_tied_components = true
+
+  fn blend(self, to: Forecast, fraction: F64) -> Forecast {
+    low = lerp(@low, to.low, fraction) + 50.0
+    Forecast { ..self, low, high: lerp(@high, to.high, fraction) + 50.0 }
+  }
+
+  fn component(self, index: Int) -> F64 { [@low, @high][index] }
+
+  fn with_tied_components(self, numbers: [F64]) -> Forecast? {
+    if numbers[0] > numbers[1] { return none }
+    Forecast { ..self, low: numbers[0], high: numbers[1] }
+  }
+}
+
+test "tied components are pulled into range together, and the label stays" {
+  cold = Forecast { low: 10.0, high: 12.0, label: "cold" }
+  curve = extending([cold, Forecast { low: 30.0, high: 32.0, label: "warm" }])
+  expect curve.at(5.0, :linear) == Forecast { low: 30.0, high: 32.0, label: "cold" }
+  expect curve.at(5.0, :cubic) == Forecast { low: 20.0, high: 22.0, label: "cold" }
+}
+
 // Each number stops at the other when it's set, and the type doesn't tell the table so.
 data Sticky { low: F64, high: F64 }
 
@@ -69,6 +114,10 @@ Sticky is Value {
 }
 
 fn sticky(like: Band) -> Sticky { Sticky { low: like.low, high: like.high } }
+
+test "a cubic leaves a band's low behind if the band doesn't say that it's tied" {
+  expect extending(peak.map(sticky)).at(5.0, :cubic) == Sticky { low: 22.0, high: 24.5 }
+}
 
 test "a band that can't be brought up to the floor one number at a time is refused" {
   var curve = extending(peak.map(sticky))
