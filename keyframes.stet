@@ -243,8 +243,8 @@ pub fn Table.set_limits(edit self, take floor: V? = none, take ceiling: V? = non
   if floor is some(low) and not can_be_stored(low) { fail :invalid_limit }
   if ceiling is some(high) and not can_be_stored(high) { fail :invalid_limit }
   if floor is some(low) and ceiling is some(high) {
-    for index in 0..V.component_count {
-      if low.component(index) > high.component(index) { fail :floor_above_ceiling }
+    for component in 0..V.component_count {
+      if low.component(component) > high.component(component) { fail :floor_above_ceiling }
     }
   }
 
@@ -332,60 +332,71 @@ pub fn Table.at(self, position: P, interpolation: Interpolation) -> V fails Read
   if @keys.is_empty() { fail :empty }
   if position != position { fail :invalid_position }
 
-  index = @count_before(position)
-  if @is_key_at(index, position) { return @keys[index].value }
+  // A position that isn't a key's is in the gap that has this many keys before it.
+  gap = @count_before(position)
+  if @is_key_at(gap, position) { return @keys[gap].value }
 
-  value = (if index == 0 {
+  value = (if gap == 0 {
     @before_start(position, interpolation)
-  } else if index == @keys.size {
+  } else if gap == @keys.size {
     @after_end(position, interpolation)
   } else {
-    @between(index - 1, position, interpolation)
+    @between(gap - 1, position, interpolation)
   }) catch Overflow(_) {
     fail :overflow
   }
 
   // The limits come last, so that they can't hide a failure or steer a blend.
   if @limits is none { return value }
-  @limited(value, index, interpolation) catch Overflow(_) { fail :overflow }
+  @limited(value, gap, interpolation) catch Overflow(_) { fail :overflow }
 }
 
-// What the limits make of a value that was read after `index` keys, and isn't at a key.
-inline fn Table.limited(self, take value: V, index: Size, requested: Interpolation) -> V {
+// The segment that fills a gap, or none if the gap is beyond an end. A gap is numbered by how many
+// keys come before it, and a segment by the index of its first key.
+inline fn Table.segment_in(self, gap: Size) -> Int? {
+  if 0 < gap < @keys.size { gap - 1 } else { none }
+}
+
+// What the limits make of a value that was read in a gap.
+inline fn Table.limited(self, take value: V, gap: Size, requested: Interpolation) -> V {
   claim if @is_within_limits(old value) { succeeds and identical(result, old value) }
   claim succeeds or (not V.is_standard_value and (fails Overflow or fails ReadError.invalid_value))
-  claim if succeeds and is_valid_value(old value) and @is_in_range_at(old value, index) {
+  claim if succeeds and is_valid_value(old value) and @is_in_range_at(old value, gap) {
     is_valid_value(result)
-      and @is_in_range_at(result, index)
-      and (if @limits_win_at(index) { @is_within_limits(result) })
+      and @is_in_range_at(result, gap)
+      and (if @limits_win_at(gap) { @is_within_limits(result) })
   }
 
   // Any other value might be out of a step's range, and a cut mustn't look across to see.
-  if 0 < index < @keys.size and not @has_slope(index - 1, requested) { return value }
-  if @stop_at_limits(edit value, index) { check_blended(value) }
+  if @segment_in(gap) is some(segment) and not @has_slope(segment, requested) { return value }
+
+  var expected = Expected {}
+  if not @stop_at_limits(edit value, edit expected, gap) { return value }
+
+  // A user's type may stop short of the number that it's given, or move another component too.
+  if not V.is_standard_value and not expected.is_met_by(value) { @settle(edit value, gap) }
+  check_blended(value)
   value
 }
 
-// Stops each component that's beyond a limit, in a value that was read after `index` keys. Returns
-// whether there was one.
-inline fn Table.stop_at_limits(self, edit value: V, index: Size) -> Bool {
+// Stops each component that's beyond a limit, and returns whether there was one. It notes what
+// every component should now be.
+inline fn Table.stop_at_limits(self, edit value: V, edit expected: Expected, gap: Size) -> Bool {
   claim if @is_within_limits(old value) { succeeds and not result }
   claim if succeeds and not result { identical(value, old value) }
   claim succeeds or (not V.is_standard_value and (fails Overflow or fails ReadError.invalid_value))
-  claim if succeeds and all_finite(old value) and @is_in_range_at(old value, index) {
-    every component in 0..V.component_count {
-      @is_settled(value.component(component), component, index)
+  claim if succeeds and all_finite(old value) and @is_in_range_at(old value, gap) {
+    if V.is_standard_value or not result or expected.is_met_by(value) {
+      @are_all_settled(value, gap)
     }
   }
 
-  var has_stopped = false, has_strayed = false, meant = [0.0; few_components], setter = Setter {}
+  var has_stopped = false, setter = Setter {}
   for component in 0..V.component_count {
-    invariant if V.is_standard_value
-        and all_finite(old value)
-        and @is_in_range_at(old value, index) {
+    invariant if V.is_standard_value and all_finite(old value) and @is_in_range_at(old value, gap) {
       every other in 0..V.component_count {
         if other < component {
-          @is_settled(value.component(other), other, index)
+          @is_settled(value.component(other), other, gap)
         } else {
           identical(value.component(other), (old value).component(other))
         }
@@ -393,41 +404,27 @@ inline fn Table.stop_at_limits(self, edit value: V, index: Size) -> Bool {
     }
 
     var number = value.component(component)
-    if @stop_for(number, component, index) is some(stop) {
+    if @stop_for(number, component, gap) is some(stop) {
       number = stop
       setter.set_exactly(edit value, component, stop)
       has_stopped = true
-    } else if has_stopped and not V.is_standard_value and @is_astray(number, component, index) {
-      has_strayed = true
+    } else if has_stopped and not @is_in_keys_range(number, component, gap) {
+      expected.is_out_of_range = true
     }
 
-    if component < few_components { meant[component] = number }
+    expected.note(component, number)
   }
 
   setter.finish(edit value)
-  if has_stopped and not V.is_standard_value and (has_strayed or not is_as_meant(value, meant)) {
-    @check_stopped(edit value, index)
-  }
-
   has_stopped
 }
 
-// Whether stopping an earlier component has pushed this one out of its keys' range, or to infinity.
-inline fn Table.is_astray(self, number: F64, component: Int, index: Size) -> Bool {
-  require 0 <= component < V.component_count
-
-  if not (0 < index < @keys.size) { return not number.is_finite() }
-  from = @keys[index - 1].value.component(component)
-  to = @keys[index].value.component(component)
-  not numbers.is_in_range(number, from, to)
-}
-
 // The number that a component stops at, or none if it's within the limits.
-inline fn Table.stop_for(self, number: F64, component: Int, index: Size) -> F64? {
+inline fn Table.stop_for(self, number: F64, component: Int, gap: Size) -> F64? {
   require 0 <= component < V.component_count
 
   claim if result is some(stop) {
-    @is_settled(stop, component, index) and can_hold<V>(component, stop)
+    @is_settled(stop, component, gap) and can_hold<V>(component, stop)
   }
 
   limits = try @limits
@@ -440,43 +437,70 @@ inline fn Table.stop_for(self, number: F64, component: Int, index: Size) -> F64?
   }
 
   // If both keys are beyond a limit, their range wins.
-  if not (0 < index < @keys.size) { return limit }
-  from = @keys[index - 1].value.component(component)
-  to = @keys[index].value.component(component)
+  (from, to) = @keys_range(component, gap) else return limit
   numbers.passed_bound(limit, from, to) else limit
 }
 
-// A user's `set_component` may stop short, or move another component.
-fn Table.check_stopped(self, edit value: V, index: Size) {
-  claim succeeds or fails Overflow or fails ReadError.invalid_value
-  claim if succeeds {
-    every component in 0..V.component_count {
-      @is_settled(value.component(component), component, index)
-    }
-  }
+// Whether a number is in the range of the keys around a gap. Beyond an end, any finite one is.
+inline fn Table.is_in_keys_range(self, number: F64, component: Int, gap: Size) -> Bool {
+  require 0 <= component < V.component_count
 
-  if 0 < index < @keys.size {
-    confine(edit value, @keys[index - 1].value, @keys[index].value)
+  (from, to) = @keys_range(component, gap) else return number.is_finite()
+  numbers.is_in_range(number, from, to)
+}
+
+// A component's numbers in the keys on either side of a gap, or none beyond an end.
+inline fn Table.keys_range(self, component: Int, gap: Size) -> (F64, F64)? {
+  require 0 <= component < V.component_count
+
+  segment = try @segment_in(gap)
+  (@keys[segment].value.component(component), @keys[segment + 1].value.component(component))
+}
+
+// The full check of a value that has stopped at a limit. It pulls each component back into its
+// keys' range, and fails if one isn't finite or would have to stop again.
+fn Table.settle(self, edit value: V, gap: Size) {
+  claim succeeds or fails Overflow or fails ReadError.invalid_value
+  claim if succeeds { @are_all_settled(value, gap) }
+
+  if @segment_in(gap) is some(segment) {
+    confine(edit value, @keys[segment].value, @keys[segment + 1].value)
   }
 
   for component in 0..V.component_count {
     number = value.component(component)
-    stop = @stop_for(number, component, index) else number
+    stop = @stop_for(number, component, gap) else number
     if not number.is_finite() or number != stop { fail ReadError.invalid_value }
   }
 }
 
-const few_components = 16
+// The numbers that a value should have once it has stopped at its limits. This only saves time. A
+// value that has them can skip `settle`, which takes 10 to 20 ns and would find nothing.
+//
+// Components are stopped and noted in order, so a stop can disturb another in two ways. One that's
+// already noted no longer has its number. One that isn't is noted as it was moved, which is only
+// wrong if that's out of its keys' range.
+type Expected { numbers: [F64; max_noted] = [0.0; max_noted], is_out_of_range: Bool = false }
 
-// This spares a small value `check_stopped`, which takes 10 to 20 ns. It compares bits so that, for
-// a plain `set_component`, the compiler can see that it's always true.
-inline fn is_as_meant<V: Value>(value: V, meant: [F64; few_components]) -> Bool {
-  var is_same = V.component_count <= few_components
-  for index in 0..min(V.component_count, few_components) {
-    if value.component(index).bits() != meant[index].bits() { is_same = false }
+// An array's size can't be a type's `component_count`, and a List would cost each read an
+// allocation. This is enough for a 4 by 4 matrix. A value with more always goes through `settle`,
+// so no answer depends on it.
+const max_noted = 16
+
+inline fn Expected.note(edit self, component: Size, number: F64) {
+  if component < max_noted { @numbers[component] = number }
+}
+
+// This compares bits so that, for a plain `set_component`, the compiler can see that they match.
+inline fn Expected.is_met_by<V: Value>(self, value: V) -> Bool {
+  if @is_out_of_range or V.component_count > max_noted { return false }
+
+  var is_met = true
+  for component in 0..V.component_count {
+    if value.component(component).bits() != @numbers[component].bits() { is_met = false }
   }
 
-  is_same
+  is_met
 }
 
 // How a read follows the segment that starts at this key.
@@ -557,9 +581,9 @@ inline fn try_extended<V: Value>(
   extended(from, to, fraction, interpolation) catch _ { return none }
 }
 
-// Whether there's a segment that starts at `index`, and it isn't a step.
-fn Table.has_slope(self, index: Int, requested: Interpolation) -> Bool {
-  0 <= index < @keys.size - 1 and @keys[index].interpolation_in(requested) != :step
+// Whether a segment exists, and isn't a step.
+fn Table.has_slope(self, segment: Int, requested: Interpolation) -> Bool {
+  0 <= segment < @keys.size - 1 and @keys[segment].interpolation_in(requested) != :step
 }
 
 // The value at a fraction of the way from one value to another, which may be outside their range.
@@ -582,12 +606,12 @@ inline fn extended<V: Value>(from: V, to: V, fraction: F64, interpolation: Inter
   value
 }
 
-// The value at a position that's between the key at `index` and the next one.
-inline fn Table.between(self, index: Int, position: P, requested: Interpolation) -> V {
-  require 0 <= index < @keys.size - 1
+// The value at a position that's inside a segment.
+inline fn Table.between(self, segment: Int, position: P, requested: Interpolation) -> V {
+  require 0 <= segment < @keys.size - 1
 
-  from = @keys[index]
-  to = @keys[index + 1]
+  from = @keys[segment]
+  to = @keys[segment + 1]
   interpolation = from.interpolation_in(requested)
   if interpolation == :step { return from.value }
   check_components<V>(interpolation)
@@ -596,7 +620,7 @@ inline fn Table.between(self, index: Int, position: P, requested: Interpolation)
   fraction = min(ratio(from.position, position, from.position, to.position), 1.0)
   var value = from.value.blend(to.value, cubic.ease(fraction, from.marks.eased, to.marks.eased))
   if interpolation == :cubic {
-    @set_cubic_components(edit value, index, fraction, requested)
+    @set_cubic_components(edit value, segment, fraction, requested)
   }
 
   confine(edit value, from.value, to.value)
@@ -610,16 +634,16 @@ inline fn Table.between(self, index: Int, position: P, requested: Interpolation)
 inline fn Table.set_cubic_components(
   self,
   edit value: V,
-  index: Int,
+  segment: Int,
   fraction: F64,
   requested: Interpolation,
 ) {
-  require 0 <= index < @keys.size - 1
+  require 0 <= segment < @keys.size - 1
 
-  from = @keys[index]
-  to = @keys[index + 1]
-  before = if from.marks.eased { none } else { @neighbour(index - 1, index, requested) }
-  after = if to.marks.eased { none } else { @neighbour(index + 1, index, requested) }
+  from = @keys[segment]
+  to = @keys[segment + 1]
+  before = if from.marks.eased { none } else { @neighbour(segment - 1, segment, requested) }
+  after = if to.marks.eased { none } else { @neighbour(segment + 1, segment, requested) }
 
   var setter = Setter {}
   for component in 0..V.component_count {
@@ -629,11 +653,12 @@ inline fn Table.set_cubic_components(
     var start_slope = cubic.lone_slope(from.marks.eased)
     var finish_slope = cubic.lone_slope(to.marks.eased)
     if before is some(other) {
-      start_slope = cubic.slope(@keys[index - 1].value.component(component), start, finish, other)
+      start_slope = cubic.slope(@keys[segment - 1].value.component(component), start, finish, other)
     }
 
     if after is some(other) {
-      finish_slope = cubic.slope(@keys[index + 2].value.component(component), finish, start, other)
+      finish_slope =
+        cubic.slope(@keys[segment + 2].value.component(component), finish, start, other)
     }
 
     progress = cubic.progress(fraction, start_slope, finish_slope)
@@ -643,28 +668,27 @@ inline fn Table.set_cubic_components(
   setter.finish(edit value)
 }
 
-// The segment that starts at `index`, as the cubic that starts at `unit` sees it. A cut is no more
-// a neighbour than the table's end is, so nothing across it is measured or read.
-fn Table.neighbour(self, index: Int, unit: Int, requested: Interpolation) -> cubic.Neighbour? {
-  require 0 <= unit < @keys.size - 1
+// A segment as it's seen by the cubic beside it, in the segment `own`. A cut is no more a neighbour
+// than the table's end is, so nothing across it is measured or read.
+fn Table.neighbour(self, segment: Int, own: Int, requested: Interpolation) -> cubic.Neighbour? {
+  require 0 <= own < @keys.size - 1
 
-  claim if succeeds and result is not none { 0 <= index < @keys.size - 1 }
+  claim if succeeds and result is not none { 0 <= segment < @keys.size - 1 }
 
-  if not @has_slope(index, requested) { return none }
-  is_linear = @keys[index].interpolation_in(requested) == :linear
-  cubic.Neighbour { width: @relative_width(index, unit), is_linear }
+  if not @has_slope(segment, requested) { return none }
+  is_linear = @keys[segment].interpolation_in(requested) == :linear
+  cubic.Neighbour { width: @relative_width(segment, own), is_linear }
 }
 
-// The width of the segment that starts at `index`, divided by that of the one that starts at
-// `unit`.
-fn Table.relative_width(self, index: Int, unit: Int) -> F64 {
-  require 0 <= index < @keys.size - 1, 0 <= unit < @keys.size - 1
+// The width of one segment, divided by that of another.
+fn Table.relative_width(self, segment: Int, own: Int) -> F64 {
+  require 0 <= segment < @keys.size - 1, 0 <= own < @keys.size - 1
 
   ratio(
-    @keys[index].position,
-    @keys[index + 1].position,
-    @keys[unit].position,
-    @keys[unit + 1].position,
+    @keys[segment].position,
+    @keys[segment + 1].position,
+    @keys[own].position,
+    @keys[own + 1].position,
   )
 }
 
@@ -753,14 +777,14 @@ spec fn Table.has_marks(self, position: P, marks: Marks) -> Bool {
   any key in @keys { key.position == position and key.marks == marks }
 }
 
-// The position is in the segment that starts at `index`, or beyond an end that extends it.
-spec fn Table.is_read_from(self, index: Int, position: P) -> Bool {
-  require 0 <= index < @keys.size - 1
+// The position is in a segment, or beyond an end that extends it.
+spec fn Table.is_read_from(self, segment: Int, position: P) -> Bool {
+  require 0 <= segment < @keys.size - 1
 
-  from = @keys[index]
-  to = @keys[index + 1]
-  extends_back = @before == :extend and index == 0 and not from.marks.eased
-  extends_on = @after == :extend and index == @keys.size - 2 and not to.marks.eased
+  from = @keys[segment]
+  to = @keys[segment + 1]
+  extends_back = @before == :extend and segment == 0 and not from.marks.eased
+  extends_on = @after == :extend and segment == @keys.size - 2 and not to.marks.eased
   from.position < position < to.position
     or (extends_back and position < from.position)
     or (extends_on and position > to.position)
@@ -775,53 +799,59 @@ spec fn is_valid_limit<V: Value>(limit: V?) -> Bool {
 }
 
 spec fn are_in_order<V: Value>(floor: V?, ceiling: V?) -> Bool {
-  every index in 0..V.component_count {
+  every component in 0..V.component_count {
     if floor is some(low) and ceiling is some(high) {
-      low.component(index) <= high.component(index)
+      low.component(component) <= high.component(component)
     }
   }
 }
 
 spec fn Table.is_within_limits(self, value: V) -> Bool {
   if @limits is some(limits) {
-    every index in 0..V.component_count { limits.allows(value.component(index), index) }
+    every component in 0..V.component_count { limits.allows(value.component(component), component) }
   } else {
     true
   }
 }
 
-spec fn Limits.allows(self, number: F64, index: Int) -> Bool {
-  require 0 <= index < V.component_count
+spec fn Limits.allows(self, number: F64, component: Int) -> Bool {
+  require 0 <= component < V.component_count
 
-  (if @floor is some(floor) { floor.component(index) <= number })
-    and (if @ceiling is some(ceiling) { number <= ceiling.component(index) })
+  (if @floor is some(floor) { floor.component(component) <= number })
+    and (if @ceiling is some(ceiling) { number <= ceiling.component(component) })
 }
 
-// If it was read between two keys, after `index` of them, it's in their range.
-spec fn Table.is_in_range_at(self, value: V, index: Size) -> Bool {
-  if 0 < index < @keys.size {
-    is_between(value, @keys[index - 1].value, @keys[index].value)
+spec fn Table.has_keys_around(self, gap: Size) -> Bool { 0 < gap < @keys.size }
+
+// If a gap is between two keys, the value is in their range.
+spec fn Table.is_in_range_at(self, value: V, gap: Size) -> Bool {
+  if @has_keys_around(gap) { is_between(value, @keys[gap - 1].value, @keys[gap].value) }
+}
+
+// A gap is beyond an end, or between two keys that are within the limits.
+spec fn Table.limits_win_at(self, gap: Size) -> Bool {
+  if @has_keys_around(gap) {
+    @is_within_limits(@keys[gap - 1].value) and @is_within_limits(@keys[gap].value)
   }
 }
 
-// A read after `index` keys is beyond an end, or between two keys that are within the limits.
-spec fn Table.limits_win_at(self, index: Size) -> Bool {
-  if 0 < index < @keys.size {
-    @is_within_limits(@keys[index - 1].value) and @is_within_limits(@keys[index].value)
-  }
-}
-
-// A read after `index` keys may return this number as a component.
-spec fn Table.is_settled(self, number: F64, component: Int, index: Size) -> Bool {
+// A read in a gap may return this number as a component.
+spec fn Table.is_settled(self, number: F64, component: Int, gap: Size) -> Bool {
   require 0 <= component < V.component_count
 
   number.is_finite()
-    and (if 0 < index < @keys.size {
-      from = @keys[index - 1].value.component(component)
-      to = @keys[index].value.component(component)
+    and (if @has_keys_around(gap) {
+      from = @keys[gap - 1].value.component(component)
+      to = @keys[gap].value.component(component)
       from <= number <= to or to <= number <= from
     })
-    and (if @limits is some(limits) and @limits_win_at(index) { limits.allows(number, component) })
+    and (if @limits is some(limits) and @limits_win_at(gap) { limits.allows(number, component) })
+}
+
+spec fn Table.are_all_settled(self, value: V, gap: Size) -> Bool {
+  every component in 0..V.component_count {
+    @is_settled(value.component(component), component, gap)
+  }
 }
 
 // Every key of one list is in the other, unless it's at the position that was edited.
