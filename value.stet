@@ -121,8 +121,7 @@ Text is Value {
   fn blend(self, _to: Text, _fraction: F64) -> Text { self }
 }
 
-// The parts of a read that are inline, such as an array's blend, would slow it by a tenth or more
-// as calls. `Table.at` mustn't be inline, or each of a program's reads gets a copy of them all.
+// The blends of arrays and vectors are inline, since a call would slow a read by a tenth or more.
 Array<T: Value, n> is Value {
   component_count = n * T.component_count
   has_tied_components = T.has_tied_components
