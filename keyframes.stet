@@ -8,6 +8,9 @@ part errors, position, value
 // The table's methods.
 part table/edits, table/reading, table/ends, table/limits, table/segments, table/search, table/specs
 
+// The standard values, and the table's work on the components of any value.
+part values/standard, values/components, values/specs
+
 import type_parts { Array }
 import vectors { Vec2, Vec3, Vec4 }
 import ./cubic

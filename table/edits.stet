@@ -120,7 +120,3 @@ fn check_key<P: Position, V: Value>(position: P, value: V) fails KeyError {
   if not can_have_key(position) { fail :invalid_position }
   if not can_be_stored(value) { fail :invalid_value }
 }
-
-fn can_be_stored<V: Value>(value: V) -> Bool {
-  has_finite_components(value) and value.is_valid_in_table()
-}
