@@ -1,11 +1,7 @@
 // Blends that are right for their keys, but not for every two values. These tests see only what a
 // user would.
 import keyframes { Keyframe, Table, Value, lerp }
-
-fn extending<V: Value>(take first: V, take last: V, width: F64) -> Table<F64, V> {
-  keys = [Keyframe { position: 0.0, value: first }, Keyframe { position: width, value: last }]
-  Table.of(keys.list(), before: :extend, after: :extend)
-}
+import ./helpers { spaced }
 
 // It blends its logarithm, and shows the table `shown` components, which is 0 or 1.
 data Gain<shown> { factor: F64, label: Text }
@@ -23,7 +19,7 @@ Gain<shown> is Value {
 
 fn fade<shown>(from: F64, to: F64) -> Table<F64, Gain<shown>> {
   first = Gain<shown> { factor: from, label: "loud" }
-  extending(first, Gain<shown> { factor: to, label: "quiet" }, 0.1)
+  spaced([first, Gain<shown> { factor: to, label: "quiet" }], 0.1)
 }
 
 fn expect_fades_out<shown>() {
@@ -56,11 +52,11 @@ test "a turntable comes round to its keys' directions again" {
   is_checked = each(false, true)
   first = Direction { x: 1.0, y: 0.0, is_checked }
   last = Direction { x: 0.0, y: 1.0, is_checked }
-  curve = extending(first, last, 24.0)
+  curve = spaced([first, last], 24.0)
   expect curve.at(each(-96.0, 96.0), :linear).is_near(1.0, 0.0)
   expect curve.at(48.0, :linear).is_near(-1.0, 0.0)
   expect curve.at(each(120.0, 216.0), :linear).is_near(0.0, 1.0)
-  expect extending(first, last, 0.3).at(0.1 * 3.0, :linear).is_near(0.0, 1.0)
+  expect spaced([first, last], 0.3).at(0.1 * 3.0, :linear).is_near(0.0, 1.0)
 }
 
 test "any turn carries on as its blend does, beside a component or in an array" (
@@ -70,8 +66,8 @@ test "any turn carries on as its blend does, beside a component or in an array" 
 ) {
   first = Shot { aim: facing(start, is_checked, "first"), zoom: 1.0 }
   last = Shot { aim: facing(Int(start) + 1 + turn % 179, is_checked, "last"), zoom: 2.0 }
-  aims = extending(first.aim, last.aim, 2.0)
-  shots = extending([first], [last], 2.0)
+  aims = spaced([first.aim, last.aim], 2.0)
+  shots = spaced([[first], [last]], 2.0)
   for frame in 0..=720 {
     place = if frame == 0 { (2.0).nextafter(3.0) } else { 2.0 + F64(frame) }
     own = first.aim.blend(last.aim, place / 2.0)
@@ -128,8 +124,8 @@ Ratchet is Value {
 test "a blend that refuses to go back keeps the label, and one that refuses more keeps its answer" {
   first = Ratchet { number: 0.0, reach: 4.0, label: "first" }
   last = Ratchet { number: 1.0, reach: 4.0, label: "last" }
-  expect extending(first, last, 1.0).at(5.0, :linear) == Ratchet { ..last, number: 5.0 }
-  expect extending(first, last, 1.0).at(6.0, :linear) == Ratchet { ..first, number: 6.0 }
+  expect spaced([first, last], 1.0).at(5.0, :linear) == Ratchet { ..last, number: 5.0 }
+  expect spaced([first, last], 1.0).at(6.0, :linear) == Ratchet { ..first, number: 6.0 }
 }
 
 // Each key has a rating of its own, which its check holds it to.
@@ -144,13 +140,13 @@ Load is Value {
 }
 
 test "an extended value still has to be valid with the rest of the last key" {
-  curve = extending(Load { amount: 0.0, rating: 100.0 }, Load { amount: 1.0, rating: 4.0 }, 1.0)
+  curve = spaced([Load { amount: 0.0, rating: 100.0 }, Load { amount: 1.0, rating: 4.0 }], 1.0)
   expect curve.at(4.0, :linear) == Load { amount: 4.0, rating: 4.0 }
   expect curve.at(5.0, :linear) fails :invalid_value
 }
 
 test "a value that's only invalid on the way back from the last key doesn't fail a read" {
-  curve = extending(Load { amount: 8.0, rating: 8.0 }, Load { amount: 4.0, rating: 4.0 }, 1.0)
+  curve = spaced([Load { amount: 8.0, rating: 8.0 }, Load { amount: 4.0, rating: 4.0 }], 1.0)
   expect curve.at(1.5, :linear) == Load { amount: 2.0, rating: 4.0 }
 }
 
@@ -165,7 +161,7 @@ Pose is Value {
 }
 
 test "a blend that returns `to` whole at 1 gets the previous key's label after the end" {
-  curve = extending(Pose { label: "walk", number: 0.0 }, Pose { label: "run", number: 10.0 }, 1.0)
+  curve = spaced([Pose { label: "walk", number: 0.0 }, Pose { label: "run", number: 10.0 }], 1.0)
   expect curve.at(1.0, :linear) == Pose { label: "run", number: 10.0 }
   expect curve.at(1.5, :linear) == Pose { label: "walk", number: 15.0 }
 }

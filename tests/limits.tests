@@ -1,14 +1,10 @@
 // Tables that have a floor or a ceiling. These tests see only what a user would.
 import keyframes { Extrapolation, Interpolation, Keyframe, LimitError, Marks, Table, Value }
 import vectors { vec2 }
-
-fn extending<V: Value>(pairs: [(F64, V)]) -> Table<F64, V> {
-  keys = pairs.map(((position, value)) => Keyframe { position, value })
-  Table.of(keys, before: :extend, after: :extend)
-}
+import ./helpers { eased, extending, key }
 
 test "a new table has no limits" {
-  curve = each(Table<F64, F64>.new(), extending([(0.0, 1.0)]))
+  curve = each(Table<F64, F64>.new(), extending([key(0.0, 1.0)]))
   expect curve.floor() is none and curve.ceiling() is none
 }
 
@@ -33,7 +29,7 @@ expect "{LimitError.invalid_limit}" == "a limit must be finite and valid, as a k
 expect "{LimitError.floor_above_ceiling}" == "a component of the floor is above the ceiling's"
 
 test "every component of the floor is compared with the ceiling's" {
-  var curve = extending([(0.0, vec2(0.0, 0.0))])
+  var curve = extending([key(0.0, vec2(0.0, 0.0))])
   floor = each(vec2(2.0, 0.0), vec2(0.0, 2.0))
   expect curve.set_limits(floor, vec2(1.0, 1.0)) fails :floor_above_ceiling
   expect curve.set_limits(floor, vec2(2.0, 2.0)) succeeds
@@ -74,7 +70,7 @@ Clip is Value {
 
 test "a value can hold a table of its own type" {
   clip = Clip { gain: 2.0, inner: Table.new() }
-  expect extending([(0.0, clip)]).at(1.0, :linear) == clip
+  expect extending([key(0.0, clip)]).at(1.0, :linear) == clip
 }
 
 test "clearing both limits leaves a table equal to one that never had any" {
@@ -86,7 +82,7 @@ test "clearing both limits leaves a table equal to one that never had any" {
 }
 
 fn humidity() -> Table<F64, F64> {
-  var curve = extending([(200.0, 10.0), (800.0, 90.0)])
+  var curve = extending([key(200.0, 10.0), key(800.0, 90.0)])
   curve.set_limits(0.0, 100.0)
   curve
 }
@@ -119,7 +115,7 @@ test "either limit can be cleared" {
 }
 
 test "each component stops by itself" {
-  var curve = extending([(0.0, vec2(0.0, 4.0)), (10.0, vec2(10.0, 2.0))])
+  var curve = extending([key(0.0, vec2(0.0, 4.0)), key(10.0, vec2(10.0, 2.0))])
   curve.set_limits(vec2(-100.0, 0.0), vec2(25.0, 100.0))
   interpolation = each(Interpolation.linear, Interpolation.cubic)
   inside = curve.at(15.0, interpolation)
@@ -133,7 +129,7 @@ test "limits outlast other edits, and don't rescue a read that's too far or refu
   var curve = humidity()
   curve.add(500.0, 50.0)
   curve.set(500.0, 60.0)
-  curve.set_marks(200.0, Marks { eased: true })
+  curve.set_marks(200.0, eased)
   expect curve.remove(800.0) == 90.0
   expect curve.at(50.0, :linear) == 10.0
   expect curve.at(680.0, :linear).is_near(90.0, 1e-12)
@@ -145,13 +141,13 @@ test "limits outlast other edits, and don't rescue a read that's too far or refu
 }
 
 test "a value that's too large for its type still fails" {
-  var bytes = extending<u8>([(0.0, 100), (10.0, 200)])
+  var bytes = extending<F64, u8>([key(0.0, 100), key(10.0, 200)])
   bytes.set_limits(ceiling: 240)
   expect bytes.at(13.0, :linear) == 230 and bytes.at(15.0, :linear) == 240
   expect bytes.at(20.0, :linear) fails :overflow
   expect humidity().at(F64.max_value(), :linear) == 100.0
 
-  var steep = extending([(0.0, 0.0), (1.0, 1e300)])
+  var steep = extending([key(0.0, 0.0), key(1.0, 1e300)])
   steep.set_limits(0.0, 1e300)
   expect steep.at(
     each(-1e10, 1e10),
@@ -160,7 +156,7 @@ test "a value that's too large for its type still fails" {
 }
 
 test "a value has to be valid both before and after it stops at a limit" {
-  var curve = extending([(0.0, pair(0.0, 4.0)), (1.0, pair(2.0, 5.0))])
+  var curve = extending([key(0.0, pair(0.0, 4.0)), key(1.0, pair(2.0, 5.0))])
   expect curve.at(3.0, :linear) == pair(6.0, 7.0)
   curve.set_limits(ceiling: pair(99.0, 6.0))
   expect curve.at(2.5, :linear) == pair(5.0, 6.0)
@@ -172,7 +168,7 @@ test "a value has to be valid both before and after it stops at a limit" {
 
 test "a zero that's at a limit keeps its sign, and a number beyond it gets the limit's" {
   zero = each(0.0, -0.0)
-  var curve = extending([(0.0, zero), (1.0, 1.0)])
+  var curve = extending([key(0.0, zero), key(1.0, 1.0)])
   curve.set_limits(floor: -zero)
   expect curve.at(-1.0, :step).bits() == zero.bits()
   expect curve.at(-1.0, :linear).bits() == (-zero).bits()
@@ -182,23 +178,29 @@ test "an end that holds a key outside the limits stops at them" {
   rule = each(Extrapolation.hold, Extrapolation.extend)
   var curve = Table<F64, F64>.new(before: rule, after: rule)
   curve.set_limits(0.0, 100.0)
-  curve.add(0.0, -20.0, Marks { eased: true })
-  curve.add(10.0, 120.0, Marks { eased: true })
+  curve.add(0.0, -20.0, eased)
+  curve.add(10.0, 120.0, eased)
   interpolation = each(Interpolation.all)
   expect curve.at(-1.0, interpolation) == 0.0 and curve.at(11.0, interpolation) == 100.0
 }
 
 // It rises through the ceiling, and then falls through the floor.
 fn out_of_bounds() -> Table<F64, F64> {
-  var curve = extending([(0.0, 80.0), (10.0, 120.0), (20.0, 140.0), (30.0, -20.0), (40.0, -60.0)])
+  var curve = extending([
+    key(0.0, 80.0),
+    key(10.0, 120.0),
+    key(20.0, 140.0),
+    key(30.0, -20.0),
+    key(40.0, -60.0),
+  ])
   curve.set_limits(0.0, 100.0)
   curve
 }
 
 test "a key that's outside the limits still reads back exactly" {
   curve = out_of_bounds()
-  key = curve.keys[each(0..5)]
-  expect curve.at(key.position, each(Interpolation.all)) == key.value
+  stored = curve.keys[each(0..5)]
+  expect curve.at(stored.position, each(Interpolation.all)) == stored.value
 }
 
 test "between keys, a component stops at a limit that's in their range" {
@@ -222,7 +224,7 @@ test "a step between keys keeps the earlier one's value, whatever the later one 
 }
 
 test "between keys too, a value has to be valid both before and after it stops" {
-  var curve = extending([(0.0, pair(0.0, 4.0)), (8.0, pair(16.0, 12.0))])
+  var curve = extending([key(0.0, pair(0.0, 4.0)), key(8.0, pair(16.0, 12.0))])
   curve.set_limits(ceiling: pair(99.0, 6.0))
   interpolation = each(Interpolation.linear, Interpolation.cubic)
   expect curve.at(6.0, interpolation) == pair(12.0, 6.0)

@@ -1,14 +1,10 @@
 // Keys that have their own interpolation, or are eased. These tests see only what a user would.
 import keyframes { Interpolation, KeyError, Keyframe, MarkError, Marks, Table, Value }
+import ./helpers { eased, extending, key }
 
 const step = Marks { interpolation: :step }
 const linear = Marks { interpolation: :linear }
 const cubic = Marks { interpolation: :cubic }
-const eased = Marks { eased: true }
-
-fn key(position: F64, value: F64, marks: Marks = Marks {}) -> Keyframe<F64, F64> {
-  Keyframe { position, value, marks }
-}
 
 test "marks can be read back from the keys, and make the same table again" {
   var curve = Table.of([key(10.0, 1.0, step), key(0.0, 0.0)])
@@ -48,10 +44,6 @@ fn refusal_of(position: F64) -> Str {
 }
 
 expect refusal_of(0.0) == "duplicate"
-
-fn extending(take keys: List<Keyframe<F64, F64>>) -> Table<F64, F64> {
-  Table.of(keys, before: :extend, after: :extend)
-}
 
 // Each pair is a position, and what a read there should give.
 fn expect_reads(curve: Table<F64, F64>, interpolation: Interpolation, reads: [(F64, F64)]) {

@@ -1,6 +1,7 @@
 // Compares tables with a slow, plain model, which is written from the textbook formulas.
 import keyframes { Interpolation, Keyframe, Marks, Table }
 import random
+import ./helpers { extending }
 
 type Point = Keyframe<F64, F64>
 
@@ -73,17 +74,13 @@ fn points_of(pairs: [(i8, i8)]) -> List<Point> {
   Map.of_pairs(pairs).map((position, value) => Point { position: F64(position), value: F64(value) })
 }
 
-fn table_of(take points: List<Point>) -> Table<F64, F64> {
-  Table.of(points, before: :extend, after: :extend)
-}
-
 // Returns positions a quarter apart, which cover every i8 and a little more.
 fn places_along(curve: Table<F64, F64>) -> List<F64> {
   if curve.keys.is_empty() { [] } else { List.filled_by(1041, i => F64(i) / 4.0 - 130.0) }
 }
 
 test "a table agrees with the model" (pairs: List<(i8, i8)>, interpolation: Interpolation) {
-  curve = table_of(points_of(pairs))
+  curve = extending(points_of(pairs))
   points = points_of(pairs).sorted_by(point => point.position)
   for place in places_along(curve) {
     expect curve.at(place, interpolation).is_near(model_at(points, place, interpolation), 1e-10)
@@ -91,7 +88,7 @@ test "a table agrees with the model" (pairs: List<(i8, i8)>, interpolation: Inte
 }
 
 test "a cubic through rising keys never falls" (steps: List<(u8, u8)>) {
-  var curve = table_of([]), position = -128.0, value = 0.0
+  var curve = extending<F64, F64>([]), position = -128.0, value = 0.0
   for (gap, rise) in steps {
     position += F64(gap % 16) + 1.0
     value += F64(rise).powi(3)
@@ -102,7 +99,7 @@ test "a cubic through rising keys never falls" (steps: List<(u8, u8)>) {
 }
 
 test "a cubic has no corner at any key, even where it's extended" (pairs: List<(i8, i8)>) {
-  curve = table_of(points_of(pairs))
+  curve = extending(points_of(pairs))
   for key in curve.keys {
     arriving = (key.value - curve.at(key.position - 1e-6, :cubic)) / 1e-6
     leaving = (curve.at(key.position + 1e-6, :cubic) - key.value) / 1e-6
@@ -116,9 +113,9 @@ test "the order of adding keys doesn't change a bit of the curve" (
   interpolation: Interpolation,
 ) {
   var points = points_of(pairs), rng = random.new(seed)
-  at_once = table_of(points)
+  at_once = extending(points)
   rng.shuffle(edit points)
-  var one_by_one = table_of([])
+  var one_by_one = extending<F64, F64>([])
   for point in points { one_by_one.add(point.position, point.value) }
 
   for place in places_along(at_once) {
@@ -141,10 +138,10 @@ test "a table with marks agrees with the model, and is the same in any order" (
   seed: u64,
 ) {
   if rows.is_empty() { return }
-  var shuffled = marked_points_of(rows), rng = random.new(seed), curve = table_of([])
+  var shuffled = marked_points_of(rows), rng = random.new(seed), curve = extending<F64, F64>([])
   rng.shuffle(edit shuffled)
   for point in shuffled { curve.add(point.position, point.value, point.marks) }
-  expect curve.keys == table_of(marked_points_of(rows)).keys
+  expect curve.keys == extending(marked_points_of(rows)).keys
 
   points = shuffled.sorted_by(point => point.position)
   for interpolation in Interpolation.all {
@@ -162,7 +159,7 @@ test "no value on one side of a cut changes a bit of a read on the other" (
   b: i8?,
 ) {
   if rows.is_empty() { return }
-  free = table_of(marked_points_of(rows))
+  free = extending(marked_points_of(rows))
   for curve in [free, with_limits(free, a, b)] { expect_cuts_hide(curve, changed, value) }
 }
 
@@ -184,7 +181,7 @@ fn expect_cuts_hide(curve: Table<F64, F64>, changed: u8, value: i8) {
 test "the curve is at rest on both sides of an eased key, unless it jumps there" (
   rows: List<(u8, i8, Marks)>,
 ) {
-  curve = table_of(marked_points_of(rows))
+  curve = extending(marked_points_of(rows))
   for i, key in curve.keys {
     if not key.marks.eased { continue }
     jumps = i > 0 and curve.keys[i - 1].marks.interpolation == :step
@@ -232,7 +229,7 @@ test "a table with limits agrees with the model, to the last bit" (
   holds_after: Bool,
 ) {
   if rows.is_empty() { return }
-  var free = table_of(marked_points_of(rows))
+  var free = extending(marked_points_of(rows))
   if holds_before { free.before = :hold }
   if holds_after { free.after = :hold }
   curve = with_limits(free, a, b)

@@ -1,10 +1,7 @@
 // Tables of a user's own types. These tests see only what a user would.
 import keyframes { Interpolation, Keyframe, Marks, Position, Table, Value }
 import vectors { vec2, vec3, vec4 }
-
-fn two_keys<V: Value>(take first: V, take second: V) -> Table<F64, V> {
-  Table.of([Keyframe { position: 0.0, value: first }, Keyframe { position: 1.0, value: second }])
-}
+import ./helpers { eased, key, spaced }
 
 // A frequency, on a scale where every octave is as long as any other.
 type Hertz = distinct F64
@@ -102,7 +99,7 @@ Bearing is Value {
 }
 
 test "values are blended in their own way" {
-  curve = two_keys(Bearing { degrees: 350.0 }, Bearing { degrees: 30.0 })
+  curve = spaced([Bearing { degrees: 350.0 }, Bearing { degrees: 30.0 }], 1.0)
   expect curve.at(0.5, :linear).degrees == 10.0
 }
 
@@ -121,7 +118,7 @@ Sloppy is Value {
 }
 
 fn sloppy_curve(error: F64) -> Table<F64, Sloppy> {
-  two_keys(Sloppy { number: 1.0, error }, Sloppy { number: 2.0 })
+  spaced([Sloppy { number: 1.0, error }, Sloppy { number: 2.0 }], 1.0)
 }
 
 test "a blend can't take a component out of range, or spoil a key" {
@@ -203,7 +200,7 @@ test "blend_components takes the rest from its first value, and never gives an i
 }
 
 test "a cubic needs components, and takes them from the keys and not from the blend" {
-  bearings = two_keys(Bearing { degrees: 350.0 }, Bearing { degrees: 30.0 })
+  bearings = spaced([Bearing { degrees: 350.0 }, Bearing { degrees: 30.0 }], 1.0)
   expect bearings.at(0.5, :cubic) fails :no_components
   expect bearings.at(1.0, :cubic).degrees == 30.0
   expect sloppy_curve(0.25).at(0.5, :cubic) == Sloppy { number: 1.5 }
@@ -221,30 +218,25 @@ Unblendable is Value {
 }
 
 test "a cubic fails if the blend does, but a step or a key needs no blend" {
-  var curve = Table<F64, Unblendable>.new(before: :extend, after: :extend)
-  curve.add(0.0, Unblendable { number: 1.0 })
-  curve.add(10.0, Unblendable { number: 3.0 })
+  curve = spaced([Unblendable { number: 1.0 }, Unblendable { number: 3.0 }], 10.0)
   expect curve.at(5.0, :cubic) fails :overflow
   expect curve.at(5.0, :step).number == 1.0
   expect curve.at(10.0, :cubic).number == 3.0
 }
 
 test "a linear curve is extended by the blend, and a cubic's components by a straight line" {
-  var bearings = two_keys(Bearing { degrees: 310.0 }, Bearing { degrees: 350.0 })
-  bearings.after = :extend
+  bearings = spaced([Bearing { degrees: 310.0 }, Bearing { degrees: 350.0 }], 1.0)
   expect bearings.at(2.0, :linear).degrees == 30.0
   expect bearings.at(2.0, :cubic) fails :no_components
 
-  var sloppy = sloppy_curve(0.25)
-  sloppy.before = :extend
+  sloppy = sloppy_curve(0.25)
   expect sloppy.at(-2.0, :linear).number == -0.75
   expect sloppy.at(-2.0, :cubic).number == -1.0
 }
 
 // Half a turn is as short one way as the other, and the blend takes it backward from either key.
 test "a half turn carries on the same way past the last key" {
-  var bearings = two_keys(Bearing { degrees: 0.0 }, Bearing { degrees: 180.0 })
-  bearings.after = :extend
+  bearings = spaced([Bearing { degrees: 0.0 }, Bearing { degrees: 180.0 }], 1.0)
   expect [0.5, 0.75, 1.0, 1.25, 1.5].map(place => bearings.at(place, :linear).degrees)
     == [270.0, 225.0, 180.0, 135.0, 90.0]
 }
@@ -260,8 +252,8 @@ Dial is Value {
 }
 
 test "a dial keeps its speed past the last key" {
-  var dials = two_keys(Dial { degrees: 0.0 }, Dial { degrees: 40.0 })
-  dials.after = :extend
+  dials =
+    Table.of([key(0.0, Dial { degrees: 0.0 }), key(1.0, Dial { degrees: 40.0 })], after: :extend)
   expect dials.at(1.25, :linear).degrees == 50.0
 }
 
@@ -278,11 +270,8 @@ test "both ends carry on along the blend's own path, and keep the rest of the en
     label: if place < 1.0 { "first" } else { "last" },
   }
 
-  var dials = two_keys(first, last), pairs = two_keys([first, last], [last, last])
-  dials.before = :extend
-  dials.after = :extend
-  pairs.before = :extend
-  pairs.after = :extend
+  dials = spaced([first, last], 1.0)
+  pairs = spaced([[first, last], [last, last]], 1.0)
   expect dials.at(place, :linear) == expected
   expect pairs.at(place, :linear) == [expected, last]
 }
@@ -331,8 +320,7 @@ Eased is Value {
 test "past the last key, it's still the last segment's easing that counts" {
   easing = each(Easing.all)
   (earlier, number) = each((Easing.jump, 4.0), (Easing.speed_up, 9.0))
-  var curve = two_keys(Eased { number: 0.0, easing: earlier }, Eased { number: 4.0, easing })
-  curve.after = :extend
+  curve = spaced([Eased { number: 0.0, easing: earlier }, Eased { number: 4.0, easing }], 1.0)
   expect curve.at(1.5, :linear) == Eased { number, easing }
 }
 
@@ -370,19 +358,15 @@ fn complex(re: F64, im: F64) -> Complex { Complex { re, im } }
 
 test "a vector moves every component of its parts" {
   zero = complex(0.0, 0.0)
-  curve = two_keys(vec2(zero, zero), vec2(complex(2.0, 4.0), complex(6.0, 8.0)))
+  curve = spaced([vec2(zero, zero), vec2(complex(2.0, 4.0), complex(6.0, 8.0))], 1.0)
   expect curve.at(0.5, :cubic) == vec2(complex(1.0, 2.0), complex(3.0, 4.0))
   expect curve.at(0.5, :linear) == vec2(complex(0.5, 1.0), complex(1.5, 2.0))
 }
 
 test "every component of a vector's parts has to be finite" {
   zero = complex(0.0, 0.0)
-  expect two_keys(vec2(zero, zero), vec2(zero, complex(0.0, F64.nan()))) fails :invalid_value
-}
-
-fn at_every_fourth_frame<V: Value>(values: [V]) -> Table<Int, V> {
-  keys = List.filled_by(values.size, i => Keyframe { position: 4 * i, value: values[i] })
-  Table.of(keys, before: :extend, after: :extend)
+  broken = vec2(zero, complex(0.0, F64.nan()))
+  expect Table.of([key(0.0, vec2(zero, zero)), key(1.0, broken)]) fails :invalid_value
 }
 
 test "a part of any vector or array follows its own curve, whatever its blend and components" (
@@ -391,11 +375,11 @@ test "a part of any vector or array follows its own curve, whatever its blend an
 ) {
   if rows.is_empty() { return }
   parts = rows.map(row => row.map(((re, im)) => complex(F64(re), F64(im))))
-  alone = List.filled_by(4, i => at_every_fourth_frame(parts.map(p => p[i])))
-  twos = at_every_fourth_frame(parts.map(p => vec2(p[0], p[1])))
-  threes = at_every_fourth_frame(parts.map(p => vec3(p[0], p[1], p[2])))
-  fours = at_every_fourth_frame(parts.map(p => vec4(p[0], p[1], p[2], p[3])))
-  pairs = at_every_fourth_frame(parts.map(p => [p[0], p[1]]))
+  alone = List.filled_by(4, i => spaced(parts.map(p => p[i]), 4))
+  twos = spaced(parts.map(p => vec2(p[0], p[1])), 4)
+  threes = spaced(parts.map(p => vec3(p[0], p[1], p[2])), 4)
+  fours = spaced(parts.map(p => vec4(p[0], p[1], p[2], p[3])), 4)
+  pairs = spaced(parts.map(p => [p[0], p[1]]), 4)
   for frame in -2..4 * rows.size {
     p = alone.map(curve => curve.at(frame, interpolation))
     expect pairs.at(frame, interpolation) == [p[0], p[1]]
@@ -423,7 +407,6 @@ test "only a cubic segment needs components, between its keys or beyond them" {
 
 test "an end is extended as its segment is interpolated, whatever the read asks for" {
   var curve = sloppy_curve(0.25)
-  curve.before = :extend
   curve.set_marks(0.0, Marks { interpolation: :linear })
   expect curve.at(-2.0, :cubic).number == -0.75
   curve.set_marks(0.0, Marks { interpolation: :cubic })
@@ -445,8 +428,6 @@ test "a cubic doesn't measure across a cut or an eased key" {
   curve.set_marks(position, marks)
   expect curve.at(inside, :cubic) == 2.0
 }
-
-const eased = Marks { eased: true }
 
 test "an angle eases by its blend, and holds at an eased end without needing components" {
   both = bearings_marked(eased, eased)

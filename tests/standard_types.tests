@@ -1,13 +1,7 @@
 // Tables of the types that the package supports as they are.
 import keyframes { Interpolation, Position, Table, Value }
 import vectors { Vec2, Vec3, Vec4, vec2, vec3, vec4 }
-
-// A table with a key at every fourth frame.
-fn spaced<V: Value>(values: [V]) -> Table<Int, V> {
-  var curve = Table<Int, V>.new(before: :extend, after: :extend)
-  for index, value in values { curve.add(4 * index, value) }
-  curve
-}
+import ./helpers { spaced }
 
 fn fraction_at<P: Position>(start: P, place: P, end: P) -> F64 {
   var curve = Table<P, F64>.new()
@@ -42,22 +36,22 @@ test "F32 positions can be as close as their type allows" {
 
 test "whole numbers are rounded to the nearest" {
   interpolation = each(Interpolation.linear, Interpolation.cubic)
-  bytes = spaced<u8>([0, 9])
+  bytes = spaced<u8, Int>([0, 9], 4)
   expect [1, 2, 3].map(frame => bytes.at(frame, interpolation)) == [2, 5, 7]
-  ints = spaced<SafeInt>([0, -9])
+  ints = spaced<SafeInt, Int>([0, -9], 4)
   expect [1, 2, 3].map(frame => ints.at(frame, interpolation)) == [-2, -5, -7]
 }
 
 test "extending past the limit of a type fails" {
   interpolation = each(Interpolation.linear, Interpolation.cubic)
-  expect spaced<u8>([5, 205]).at(5, interpolation) == 255
-  expect spaced<u8>([5, 205]).at(each(-1, 6), interpolation) fails :overflow
-  expect spaced<SafeInt>([0, 1 << 53]).at(5, interpolation) fails :overflow
-  expect spaced([F32(0.0), F32.max_value()]).at(5, interpolation) fails :overflow
+  expect spaced<u8, Int>([5, 205], 4).at(5, interpolation) == 255
+  expect spaced<u8, Int>([5, 205], 4).at(each(-1, 6), interpolation) fails :overflow
+  expect spaced<SafeInt, Int>([0, 1 << 53], 4).at(5, interpolation) fails :overflow
+  expect spaced([F32(0.0), F32.max_value()], 4).at(5, interpolation) fails :overflow
 }
 
 fn expect_in_range<V: Value + Ordered>(values: [V], interpolation: Interpolation) {
-  curve = spaced(values)
+  curve = spaced(values, 4)
   for frame in 0..4 * (values.size - 1) {
     from = values[frame / 4]
     to = values[frame / 4 + 1]
@@ -95,11 +89,11 @@ test "each part of a vector or an array follows the curve that it would have alo
 ) {
   if rows.is_empty() { return }
   parts = rows.map(row => [F64(row[0]), F64(row[1]), F64(row[2]), F64(row[3])])
-  alone = List.filled_by(4, i => spaced(parts.map(p => p[i])))
-  twos = spaced(parts.map(p => vec2(p[0], p[1])))
-  threes = spaced(parts.map(p => vec3(p[0], p[1], p[2])))
-  fours = spaced(parts.map(p => vec4(p[0], p[1], p[2], p[3])))
-  nested = spaced(parts.map(p => [vec2(p[0], p[1]), vec2(p[2], p[3])]))
+  alone = List.filled_by(4, i => spaced(parts.map(p => p[i]), 4))
+  twos = spaced(parts.map(p => vec2(p[0], p[1])), 4)
+  threes = spaced(parts.map(p => vec3(p[0], p[1], p[2])), 4)
+  fours = spaced(parts.map(p => vec4(p[0], p[1], p[2], p[3])), 4)
+  nested = spaced(parts.map(p => [vec2(p[0], p[1]), vec2(p[2], p[3])]), 4)
   for frame in -2..4 * rows.size {
     p = alone.map(curve => curve.at(frame, interpolation))
     expect twos.at(frame, interpolation) == vec2(p[0], p[1])
@@ -112,20 +106,20 @@ test "each part of a vector or an array follows the curve that it would have alo
 test "every component of a key has to be finite" {
   var parts = [F32(0.0); 3]
   parts[each(0..3)] = F32.nan()
-  expect spaced([parts]) fails :invalid_value
-  expect spaced([vec3(parts[0], parts[1], parts[2])]) fails :invalid_value
+  expect spaced([parts], 4) fails :invalid_value
+  expect spaced([vec3(parts[0], parts[1], parts[2])], 4) fails :invalid_value
 }
 
 test "text and flags keep a key's value until the next" {
   interpolation = each(Interpolation.step, Interpolation.linear)
-  shots = spaced<Text>(["wide", "close"])
+  shots = spaced<Text, Int>(["wide", "close"], 4)
   expect [-1, 3, 4, 9].map(frame => shots.at(frame, interpolation))
     == ["wide", "wide", "close", "close"]
-  expect spaced([[true, false], [false, true]]).at(3, interpolation) == [true, false]
+  expect spaced([[true, false], [false, true]], 4).at(3, interpolation) == [true, false]
 }
 
 fn expect_stops<V: Value + Ordered>(first: V, second: V, a: V, b: V) {
-  free = spaced([first, second])
+  free = spaced([first, second], 4)
   (floor, ceiling) = if a <= b { (a, b) } else { (b, a) }
   var curve = copy free
   curve.set_limits(floor, ceiling)
@@ -163,9 +157,9 @@ test "each part of a vector or an array stops where it would alone" (
   parts = rows.map(row => row.map(number => F64(number)))
   low = bounds.map(((a, b)) => F64(min(a, b)))
   high = bounds.map(((a, b)) => F64(max(a, b)))
-  var alone = List.filled_by(4, i => spaced(parts.map(p => p[i])))
+  var alone = List.filled_by(4, i => spaced(parts.map(p => p[i]), 4))
   for i in 0..4 { alone[i].set_limits(low[i], high[i]) }
-  var nested = spaced(parts.map(p => two_vectors(p)))
+  var nested = spaced(parts.map(p => two_vectors(p)), 4)
   nested.set_limits(two_vectors(low), two_vectors(high))
   for frame in -6..4 * rows.size + 2 {
     expected = two_vectors(alone.map(curve => curve.at(frame, interpolation)))

@@ -1,11 +1,7 @@
 // Values whose components depend on each other. These tests see only what a user would.
 import keyframes { Interpolation, Keyframe, Marks, Table, Value, lerp }
 import vectors { vec2, vec3, vec4 }
-
-fn extending<V: Value>(values: [V]) -> Table<F64, V> {
-  keys = List.filled_by(values.size, i => Keyframe { position: 10.0 * F64(i), value: values[i] })
-  Table.of(keys, before: :extend, after: :extend)
-}
+import ./helpers { spaced }
 
 // The README's band, which can't hold a low above its high.
 data Band { low: F64, high: F64 } where low <= high
@@ -31,16 +27,16 @@ fn band(low: F64, high: F64) -> Band { Band { low, high } }
 const peak: List<Band> = [band(10.0, 12.0), band(30.0, 32.0), band(10.0, 12.0)]
 
 test "a cubic can move a band further from its blend than its own width" {
-  expect extending(peak).at(each(5.0, 15.0), :cubic) == band(22.5, 24.5)
-  expect extending(peak).at(5.0, :linear) == band(20.0, 22.0)
+  expect spaced(peak, 10.0).at(each(5.0, 15.0), :cubic) == band(22.5, 24.5)
+  expect spaced(peak, 10.0).at(5.0, :linear) == band(20.0, 22.0)
 
-  pairs = extending(peak.map(first => [first, band(first.low + 100.0, first.high + 100.0)]))
+  pairs = spaced(peak.map(first => [first, band(first.low + 100.0, first.high + 100.0)]), 10.0)
   expect pairs.at(5.0, :cubic) == [band(22.5, 24.5), band(122.5, 124.5)]
 }
 
 test "a band stops at a floor or a ceiling" {
   interpolation = each(Interpolation.linear, Interpolation.cubic)
-  var curve = extending(peak)
+  var curve = spaced(peak, 10.0)
   curve.set_limits(floor: band(0.0, 2.0))
   expect curve.at(each(-10.0, 30.0), interpolation) == band(0.0, 2.0)
   above = curve.at(24.0, interpolation)
@@ -63,7 +59,7 @@ fn expect_last_stops_alone<n>() {
   var floor = [band(0.0, 2.0); n], between = [band(20.0, 22.0); n]
   floor[n - 1] = band(25.0, 26.0)
   between[n - 1] = band(25.0, 26.0)
-  var curve = extending([[band(10.0, 12.0); n], [band(30.0, 32.0); n]])
+  var curve = spaced([[band(10.0, 12.0); n], [band(30.0, 32.0); n]], 10.0)
   curve.set_limits(floor)
   expect curve.at(5.0, :linear) == between
   expect curve.at(-10.0, :linear) == floor
@@ -91,7 +87,7 @@ Forecast is Value {
 
 test "tied components are pulled into range together, and the label stays" {
   cold = Forecast { low: 10.0, high: 12.0, label: "cold" }
-  curve = extending([cold, Forecast { low: 30.0, high: 32.0, label: "warm" }])
+  curve = spaced([cold, Forecast { low: 30.0, high: 32.0, label: "warm" }], 10.0)
   expect curve.at(5.0, :linear) == Forecast { low: 30.0, high: 32.0, label: "cold" }
   expect curve.at(5.0, :cubic) == Forecast { low: 20.0, high: 22.0, label: "cold" }
 }
@@ -116,11 +112,11 @@ Sticky is Value {
 fn sticky(like: Band) -> Sticky { Sticky { low: like.low, high: like.high } }
 
 test "a cubic leaves a band's low behind if the band doesn't say that it's tied" {
-  expect extending(peak.map(sticky)).at(5.0, :cubic) == Sticky { low: 22.0, high: 24.5 }
+  expect spaced(peak.map(sticky), 10.0).at(5.0, :cubic) == Sticky { low: 22.0, high: 24.5 }
 }
 
 test "a band that can't be brought up to the floor one number at a time is refused" {
-  var curve = extending(peak.map(sticky))
+  var curve = spaced(peak.map(sticky), 10.0)
   curve.set_limits(floor: sticky(band(0.0, 2.0)))
   above = curve.at(24.0, :linear)
   expect above.low.is_near(2.0, 1e-12) and above.high.is_near(4.0, 1e-12)
@@ -146,7 +142,7 @@ Slot is Value {
 }
 
 test "pulling one component into range mustn't push another out" {
-  curve = extending([Slot { start: 0.0, end: 10.0 }, Slot { start: 4.0, end: 18.0 }])
+  curve = spaced([Slot { start: 0.0, end: 10.0 }, Slot { start: 4.0, end: 18.0 }], 10.0)
   expect curve.at(5.0, :linear) == Slot { start: 4.0, end: 10.0 }
   expect curve.at(7.5, :linear) fails :invalid_value
 }
@@ -170,18 +166,18 @@ Clip is Value {
 }
 
 test "stopping one component at a limit mustn't push a later one out of range, or to infinity" {
-  var curve = extending([Clip { start: 0.0, end: 10.0 }, Clip { start: 10.0, end: 12.0 }])
+  var curve = spaced([Clip { start: 0.0, end: 10.0 }, Clip { start: 10.0, end: 12.0 }], 10.0)
   curve.set_limits(floor: Clip { start: 8.0, end: 0.0 })
   expect curve.at(1.0, :linear) == Clip { start: 8.0, end: 12.0 }
 
-  var huge = extending([Clip { start: 0.0, end: 1e308 }])
+  var huge = spaced([Clip { start: 0.0, end: 1e308 }], 10.0)
   huge.set_limits(floor: Clip { start: 1e308, end: 0.0 })
   expect huge.at(1.0, :linear) fails :invalid_value
 }
 
 test "every band of a long array has to reach the floor" {
   var floor = [sticky(band(0.0, 2.0)); 12]
-  var curve = extending([floor])
+  var curve = spaced([floor], 10.0)
   at = each(0..12)
   floor[at] = sticky(band(1.0, 5.0))
   curve.set_limits(floor)
@@ -221,13 +217,13 @@ fn interval(like: Band) -> Interval { Interval { low: like.low, high: like.high 
 
 test "a read fails where its numbers cross, and doesn't crash" {
   // The low sets off at once, while the high is still at rest in its trough.
-  crossing = extending([band(0.0, 50.0), band(10.0, 10.0), band(20.0, 20.0)])
+  crossing = spaced([band(0.0, 50.0), band(10.0, 10.0), band(20.0, 20.0)], 10.0)
   expect crossing.at(12.0, :cubic) fails :invalid_value
 
   // Here it's the blend that finds out, and it has only one way to fail.
   narrowing = [band(0.0, 20.0), band(8.0, 12.0)]
-  expect extending(narrowing).at(20.0, :linear) fails :overflow
-  expect extending(narrowing.map(interval)).at(20.0, :cubic) fails :invalid_value
+  expect spaced(narrowing, 10.0).at(20.0, :linear) fails :overflow
+  expect spaced(narrowing.map(interval), 10.0).at(20.0, :cubic) fails :invalid_value
 }
 
 // The numbers of four bands, each in either order.
@@ -235,7 +231,7 @@ type Row = [(i8, i8); 4]
 
 data Drawn { keys: List<(Row, Marks)>, floor: Row?, ceiling: Row? }
 
-fn Drawn.table_of<V: Value>(self, make: fn([Band]) -> V) -> Table<F64, V> {
+fn Drawn.curve_of<V: Value>(self, make: fn([Band]) -> V) -> Table<F64, V> {
   var curve = Table<F64, V>.new(before: :extend, after: :extend)
   for i, key in @keys { curve.add(10.0 * F64(i), make(bands(key.0)), key.1) }
 
@@ -271,19 +267,19 @@ test "tied numbers read as free ones do unless they cross, alone or in any conta
   drawn: Drawn,
   how: Interpolation,
 ) {
-  expect_alike(drawn.table_of(b => b[0]), drawn.table_of(b => plain(b[0])), how)
+  expect_alike(drawn.curve_of(b => b[0]), drawn.curve_of(b => plain(b[0])), how)
 
-  twos = drawn.table_of(b => [plain(b[0]), plain(b[1])])
-  expect_alike(drawn.table_of(b => vec2(interval(b[0]), interval(b[1]))), twos, how)
+  twos = drawn.curve_of(b => [plain(b[0]), plain(b[1])])
+  expect_alike(drawn.curve_of(b => vec2(interval(b[0]), interval(b[1]))), twos, how)
 
-  threes = drawn.table_of(b => [plain(b[0]), plain(b[1]), plain(b[2])])
-  vec3s = drawn.table_of(b => vec3(interval(b[0]), interval(b[1]), interval(b[2])))
+  threes = drawn.curve_of(b => [plain(b[0]), plain(b[1]), plain(b[2])])
+  vec3s = drawn.curve_of(b => vec3(interval(b[0]), interval(b[1]), interval(b[2])))
   expect_alike(vec3s, threes, how)
 
-  fours = drawn.table_of(b => [plain(b[0]), plain(b[1]), plain(b[2]), plain(b[3])])
-  vec4s = drawn.table_of(b => vec4(interval(b[0]), interval(b[1]), interval(b[2]), interval(b[3])))
+  fours = drawn.curve_of(b => [plain(b[0]), plain(b[1]), plain(b[2]), plain(b[3])])
+  vec4s = drawn.curve_of(b => vec4(interval(b[0]), interval(b[1]), interval(b[2]), interval(b[3])))
   expect_alike(vec4s, fours, how)
-  expect_alike(drawn.table_of(b => [[b[0], b[1]], [b[2], b[3]]]), fours, how)
+  expect_alike(drawn.curve_of(b => [[b[0], b[1]], [b[2], b[3]]]), fours, how)
 }
 
 test "a band that doesn't tell the table is never out of range, or beyond a limit that applies" (
@@ -291,8 +287,8 @@ test "a band that doesn't tell the table is never out of range, or beyond a limi
   how: Interpolation,
 ) {
   if drawn.keys.is_empty() { return }
-  curve = drawn.table_of(b => sticky(b[0]))
-  free = drawn.table_of(b => plain(b[0]))
+  curve = drawn.curve_of(b => sticky(b[0]))
+  free = drawn.curve_of(b => plain(b[0]))
   for place in -8..10 * drawn.keys.size by 4 {
     for i, number in numbers_of(curve.at(F64(place), how) catch :invalid_value { continue }) {
       // Keys outside the limits can take it as far beyond one as they take a free number.

@@ -1,11 +1,7 @@
 // Values whose type says which of them are valid. These tests see only what a user would.
 import keyframes { Interpolation, Keyframe, ReadError, Table, Value }
 import vectors { vec2, vec3, vec4 }
-
-fn table_of<V: Value>(pairs: [(F64, V)]) -> Table<F64, V> {
-  keys = pairs.map(((position, value)) => Keyframe { position, value })
-  Table.of(keys, before: :extend, after: :extend)
-}
+import ./helpers { extending, key }
 
 // The README's angle, which has no components.
 data Phase { degrees: F64 }
@@ -22,7 +18,7 @@ Phase is Value {
 fn phase(degrees: F64) -> Phase { Phase { degrees } }
 
 test "an invalid value isn't added, and is refused after a bad position but before a duplicate" {
-  var curve = table_of([(0.0, phase(350.0)), (20.0, phase(50.0))])
+  var curve = extending([key(0.0, phase(350.0)), key(20.0, phase(50.0))])
   bad = phase(each(F64.nan(), F64.infinity()))
   expect curve.add(10.0, bad) fails :invalid_value
   expect curve.add(20.0, bad) fails :invalid_value
@@ -32,12 +28,16 @@ test "an invalid value isn't added, and is refused after a bad position but befo
 }
 
 test "an invalid value doesn't replace a key, or get into a new table" {
-  var curve = table_of([(0.0, phase(350.0)), (10.0, phase(30.0)), (20.0, phase(50.0))])
+  var curve = extending([key(0.0, phase(350.0)), key(10.0, phase(30.0)), key(20.0, phase(50.0))])
   bad = phase(F64.nan())
   expect curve.set(10.0, bad) fails :invalid_value
   expect [5.0, 10.0, 15.0].map(place => curve.at(place, :linear).degrees) == [10.0, 30.0, 40.0]
-  expect table_of([(0.0, phase(350.0)), (10.0, bad), (20.0, phase(50.0))]) fails :invalid_value
-  expect table_of([(0.0, phase(350.0)), (0.0, bad)]) fails :invalid_value
+  expect extending([
+    key(0.0, phase(350.0)),
+    key(10.0, bad),
+    key(20.0, phase(50.0)),
+  ]) fails :invalid_value
+  expect extending([key(0.0, phase(350.0)), key(0.0, bad)]) fails :invalid_value
 }
 
 // A number that can stand in for a float in a vector. It can be finite and still be invalid.
@@ -83,7 +83,7 @@ test "a key is refused for one invalid part" {
   grids.add(0.0, [row, [phase(20.0), phase(30.0)]])
   expect grids.add(1.0, [row, [phase(20.0), phase(F64.nan())]]) fails :invalid_value
 
-  var boxes = table_of([(0.0, vec3(length(1.0), length(2.0), length(3.0)))])
+  var boxes = extending([key(0.0, vec3(length(1.0), length(2.0), length(3.0)))])
   expect boxes.add(1.0, vec3(length(1.0), length(2.0), length(-3.0))) fails :invalid_value
 }
 
@@ -126,7 +126,7 @@ Aim is Value {
 fn aim(x: F64, zoom: F64) -> Aim { Aim { x, y: 0.0, zoom } }
 
 test "a read between keys fails where its blend is invalid, and nowhere else" {
-  shot = table_of([(0.0, aim(1.0, 1.0)), (24.0, aim(-1.0, 2.0))])
+  shot = extending([key(0.0, aim(1.0, 1.0)), key(24.0, aim(-1.0, 2.0))])
   interpolation = each(Interpolation.linear, Interpolation.cubic)
   expect shot.at(6.0, interpolation) == aim(1.0, 1.25)
   expect shot.at(18.0, interpolation) == aim(-1.0, 1.75)
@@ -138,9 +138,9 @@ expect "{ReadError.invalid_value}" == "the blended value isn't valid"
 
 test "a check can't excuse a component that isn't finite" {
   expect aim(1.0, F64.nan()).is_valid_in_table()
-  expect table_of([(0.0, aim(1.0, F64.nan()))]) fails :invalid_value
+  expect extending([key(0.0, aim(1.0, F64.nan()))]) fails :invalid_value
 
-  shot = table_of([(0.0, aim(1.0, 0.0)), (1.0, aim(1.0, 1e308))])
+  shot = extending([key(0.0, aim(1.0, 0.0)), key(1.0, aim(1.0, 1e308))])
   expect shot.at(each(-2.0, 3.0), each(Interpolation.linear, Interpolation.cubic)) fails :overflow
 }
 
@@ -159,12 +159,13 @@ Gain is Value {
 fn gain(factor: F64) -> Gain { Gain { factor } }
 
 test "an end extends only as far as its values are valid, and never blends one that isn't" {
-  falling = table_of([(0.0, gain(4.0)), (10.0, gain(2.0))])
+  falling = extending([key(0.0, gain(4.0)), key(10.0, gain(2.0))])
   expect falling.at(-10.0, :linear) == gain(6.0)
   expect falling.at(15.0, :linear) == gain(1.0)
   expect falling.at(each(20.0, 30.0), :linear) fails :invalid_value
   expect falling.at(30.0, :step) == gain(2.0)
-  expect table_of([(0.0, gain(2.0)), (10.0, gain(4.0))]).at(-10.0, :linear) fails :invalid_value
+  expect extending([key(0.0, gain(2.0)), key(10.0, gain(4.0))])
+    .at(-10.0, :linear) fails :invalid_value
 }
 
 // Its blend always returns the answer that the earlier key holds.
@@ -180,7 +181,7 @@ Level is Value {
 }
 
 fn levels(first: F64, last: F64, answer: F64) -> Table<F64, Level> {
-  table_of([(0.0, Level { number: first, answer }), (10.0, Level { number: last, answer })])
+  extending([key(0.0, Level { number: first, answer }), key(10.0, Level { number: last, answer })])
 }
 
 test "a value is judged once its components are set and pulled into range" {
