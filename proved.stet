@@ -6,6 +6,7 @@ part proofs/tied, proofs/values
 import vectors { Vec2, Vec3, Vec4 }
 import ./cubic
 import ./demo/camera { Camera }
+import ./demo/readme_types { Band, Hertz, Phase }
 import ./keyframes { Interpolation, Keyframe, Marks, Position, ReadError, Table, Value }
 
 // Two tables that hold the same keys, in any order, and have the same ends and limits, are the same

@@ -28,24 +28,6 @@ Wild is Value {
   fn set_component(edit self, _index: Int, number: F64) { @number = number }
 }
 
-// The README's position and value. One has a measure of its own, and the other has no components.
-pub type Hertz = distinct F64
-
-Hertz is Position {
-  fn distance_to(self, later: Hertz) -> F64 { F64(later).log2() - F64(self).log2() }
-}
-
-pub data Phase { degrees: F64 }
-
-Phase is Value {
-  fn blend(self, to: Phase, fraction: F64) -> Phase {
-    turn = (to.degrees - @degrees + 180.0).floor_mod(360.0) - 180.0
-    Phase { degrees: (@degrees + turn * fraction).floor_mod(360.0) }
-  }
-
-  fn is_valid_in_table(self) -> Bool { @degrees.is_finite() }
-}
-
 // A position that's ordered by one field and then by another, which can be NaN.
 pub data Timecode { shot: i16, seconds: F64 }
 Timecode is Ordered

@@ -35,21 +35,6 @@ Knotted is Value {
   }
 }
 
-// The README's band, which can't hold a low above its high.
-pub data Band { low: F64, high: F64 } where low <= high
-
-Band is Value {
-  component_count = 2
-  has_tied_components = true
-
-  fn blend(self, to: Band, fraction: F64) -> Band { keyframes.blend_components(self, to, fraction) }
-  fn component(self, index: Int) -> F64 { [@low, @high][index] }
-
-  fn with_tied_components(self, numbers: [F64]) -> Band? {
-    if numbers[0] <= numbers[1] { Band { low: numbers[0], high: numbers[1] } } else { none }
-  }
-}
-
 // Every claim on `Table` is proved for these too.
 pub fn use_tied_types(tangled: Tangled, knotted: Knotted) {
   use_in_every_way(0.0, tangled)

@@ -4,29 +4,29 @@ import keyframes { Keyframe, Table, Value, lerp }
 import ./helpers { spaced }
 
 // It blends its logarithm, and shows the table `shown` components, which is 0 or 1.
-data Gain<shown> { factor: F64, label: Text }
+data LogGain<shown> { factor: F64, label: Text }
 
-Gain<shown> is Value {
+LogGain<shown> is Value {
   component_count = shown
 
-  fn blend(self, to: Gain<shown>, fraction: F64) -> Gain<shown> {
-    Gain { ..self, factor: lerp(@factor.ln(), to.factor.ln(), fraction).exp() }
+  fn blend(self, to: LogGain<shown>, fraction: F64) -> LogGain<shown> {
+    LogGain { ..self, factor: lerp(@factor.ln(), to.factor.ln(), fraction).exp() }
   }
 
   fn component(self, _index: Int) -> F64 { @factor }
   fn set_component(edit self, _index: Int, number: F64) { @factor = number }
 }
 
-fn fade<shown>(from: F64, to: F64) -> Table<F64, Gain<shown>> {
-  first = Gain<shown> { factor: from, label: "loud" }
-  spaced([first, Gain<shown> { factor: to, label: "quiet" }], 0.1)
+fn fade<shown>(from: F64, to: F64) -> Table<F64, LogGain<shown>> {
+  first = LogGain<shown> { factor: from, label: "loud" }
+  spaced([first, LogGain<shown> { factor: to, label: "quiet" }], 0.1)
 }
 
 fn expect_fades_out<shown>() {
   curve = fade<shown>(1.0, 0.001)
   faint = curve.at(0.2, :linear)
   expect faint.factor.is_near(0.000001, 1e-12) and faint.label == "quiet"
-  expect curve.at(11.0, :linear) == Gain<shown> { factor: 0.0, label: "quiet" }
+  expect curve.at(11.0, :linear) == LogGain<shown> { factor: 0.0, label: "quiet" }
 }
 
 test "a gain fades all the way to 0, and keeps the last key's label" { expect_fades_out<0>() }

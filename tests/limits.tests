@@ -62,15 +62,15 @@ test "a limit has to pass its type's check" {
 // These compiled before there were limits, so they still have to.
 const blank = Table<F64, F64>.new()
 
-data Clip { gain: F64, inner: Table<F64, Clip> }
+data Track { gain: F64, inner: Table<F64, Track> }
 
-Clip is Value {
-  fn blend(self, _to: Clip, _fraction: F64) -> Clip { self }
+Track is Value {
+  fn blend(self, _to: Track, _fraction: F64) -> Track { self }
 }
 
 test "a value can hold a table of its own type" {
-  clip = Clip { gain: 2.0, inner: Table.new() }
-  expect extending([key(0.0, clip)]).at(1.0, :linear) == clip
+  track = Track { gain: 2.0, inner: Table.new() }
+  expect extending([key(0.0, track)]).at(1.0, :linear) == track
 }
 
 test "clearing both limits leaves a table equal to one that never had any" {

@@ -2,13 +2,8 @@
 import keyframes { Interpolation, Keyframe, Marks, Position, Table, Value }
 import vectors { vec2, vec3, vec4 }
 import ./helpers { eased, key, spaced }
-
-// A frequency, on a scale where every octave is as long as any other.
-type Hertz = distinct F64
-
-Hertz is Position {
-  fn distance_to(self, later: Hertz) -> F64 { F64(later).log2() - F64(self).log2() }
-}
+import ./types { Bearing }
+import /demo/readme_types { Hertz }
 
 test "positions are measured in their own way" {
   var gain = Table<Hertz, F64>.new()
@@ -86,16 +81,6 @@ test "a broken measure fails the reads that need it" {
   curve.add(Mismeasured { place: 2, distance }, 2.0)
   expect curve.at(Mismeasured { place: 1, distance }, :linear) fails :invalid_distance
   expect curve.at(Mismeasured { place: 1, distance }, :step) == 1.0
-}
-
-// A compass bearing turns the short way round, so it has no range to stay in, and no components.
-data Bearing { degrees: F64 }
-
-Bearing is Value {
-  fn blend(self, to: Bearing, fraction: F64) -> Bearing {
-    turn = (to.degrees - @degrees + 180.0).floor_mod(360.0) - 180.0
-    Bearing { degrees: (@degrees + turn * fraction).floor_mod(360.0) }
-  }
 }
 
 test "values are blended in their own way" {

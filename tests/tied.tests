@@ -2,25 +2,7 @@
 import keyframes { Interpolation, Keyframe, Marks, Table, Value, lerp }
 import vectors { vec2, vec3, vec4 }
 import ./helpers { spaced }
-
-// The README's band, which can't hold a low above its high.
-data Band { low: F64, high: F64 } where low <= high
-
-Band is Value {
-  component_count = 2
-  has_tied_components = true
-
-  fn blend(self, to: Band, fraction: F64) -> Band { keyframes.blend_components(self, to, fraction) }
-  fn component(self, index: Int) -> F64 { [@low, @high][index] }
-
-  fn set_component(edit self, index: Int, number: F64) {
-    self = if index == 0 { band(number, @high) } else { band(@low, number) }
-  }
-
-  fn with_tied_components(self, numbers: [F64]) -> Band? {
-    if numbers[0] <= numbers[1] { band(numbers[0], numbers[1]) } else { none }
-  }
-}
+import /demo/readme_types { Band }
 
 fn band(low: F64, high: F64) -> Band { Band { low, high } }
 

@@ -2,18 +2,8 @@
 import keyframes { Interpolation, Keyframe, ReadError, Table, Value }
 import vectors { vec2, vec3, vec4 }
 import ./helpers { extending, key }
-
-// The README's angle, which has no components.
-data Phase { degrees: F64 }
-
-Phase is Value {
-  fn blend(self, to: Phase, fraction: F64) -> Phase {
-    turn = (to.degrees - @degrees + 180.0).floor_mod(360.0) - 180.0
-    Phase { degrees: (@degrees + turn * fraction).floor_mod(360.0) }
-  }
-
-  fn is_valid_in_table(self) -> Bool { @degrees.is_finite() }
-}
+import ./types { Bearing }
+import /demo/readme_types { Phase }
 
 fn phase(degrees: F64) -> Phase { Phase { degrees } }
 
@@ -87,21 +77,10 @@ test "a key is refused for one invalid part" {
   expect boxes.add(1.0, vec3(length(1.0), length(2.0), length(-3.0))) fails :invalid_value
 }
 
-// The same angle with no check. Its own `is_valid` has nothing to do with tables.
-data Unchecked { degrees: F64 }
-
-fn Unchecked.is_valid(self) -> Bool { @degrees.is_finite() }
-
-Unchecked is Value {
-  fn blend(self, to: Unchecked, fraction: F64) -> Unchecked {
-    Unchecked { degrees: phase(@degrees).blend(phase(to.degrees), fraction).degrees }
-  }
-}
-
 test "a type with no check still accepts a NaN that isn't a component" {
-  var curve = Table<F64, Unchecked>.new()
-  curve.add(0.0, Unchecked { degrees: 350.0 })
-  curve.add(10.0, Unchecked { degrees: F64.nan() })
+  var curve = Table<F64, Bearing>.new()
+  curve.add(0.0, Bearing { degrees: 350.0 })
+  curve.add(10.0, Bearing { degrees: F64.nan() })
   expect not curve.at(each(5.0, 10.0), :linear).is_valid()
 }
 
@@ -145,10 +124,10 @@ test "a check can't excuse a component that isn't finite" {
 }
 
 // Its number isn't a component, and its blend relies on being given valid values.
-data Gain { factor: F64 }
+data PositiveGain { factor: F64 }
 
-Gain is Value {
-  fn blend(self, to: Gain, fraction: F64) -> Gain {
+PositiveGain is Value {
+  fn blend(self, to: PositiveGain, fraction: F64) -> PositiveGain {
     if not (@factor > 0.0 and to.factor > 0.0) { panic("a blend was given a gain of 0 or less") }
     gain(keyframes.lerp(@factor, to.factor, fraction))
   }
@@ -156,7 +135,7 @@ Gain is Value {
   fn is_valid_in_table(self) -> Bool { @factor.is_finite() and @factor > 0.0 }
 }
 
-fn gain(factor: F64) -> Gain { Gain { factor } }
+fn gain(factor: F64) -> PositiveGain { PositiveGain { factor } }
 
 test "an end extends only as far as its values are valid, and never blends one that isn't" {
   falling = extending([key(0.0, gain(4.0)), key(10.0, gain(2.0))])
