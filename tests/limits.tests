@@ -1,7 +1,8 @@
 // Tables that have a floor or a ceiling. These tests see only what a user would.
 import keyframes { Extrapolation, Interpolation, Keyframe, LimitError, Marks, Table, Value }
 import vectors { vec2 }
-import ./helpers { eased, extending, key }
+import ./helpers { eased, extending, key, spaced }
+import ./types { Bearing, Lens }
 
 test "a new table has no limits" {
   curve = each(Table<F64, F64>.new(), extending([key(0.0, 1.0)]))
@@ -229,4 +230,22 @@ test "between keys too, a value has to be valid both before and after it stops" 
   interpolation = each(Interpolation.linear, Interpolation.cubic)
   expect curve.at(6.0, interpolation) == pair(12.0, 6.0)
   expect curve.at(each(3.0, 4.0), interpolation) fails :invalid_value
+}
+
+test "limits stop a component, and leave the rest of the value to the blend" {
+  var curve = Table<F64, Lens>.new(before: :extend, after: :extend)
+  curve.add(0.0, Lens { zoom: 4.0, pan: 0.0 })
+  curve.add(10.0, Lens { zoom: 2.0, pan: 10.0 })
+
+  // The pan isn't a component, so the floor's can be above the ceiling's.
+  curve.set_limits(Lens { zoom: 1.0, pan: 500.0 }, each<Lens?>(none, Lens { zoom: 9.0, pan: 0.0 }))
+  interpolation = each(Interpolation.linear, Interpolation.cubic)
+  expect curve.at(20.0, interpolation) == Lens { zoom: 1.0, pan: 20.0 }
+}
+
+test "limits do nothing for a type with no components" {
+  var curve = spaced([Bearing { degrees: 350.0 }, Bearing { degrees: 70.0 }], 20.0)
+  curve.set_limits(Bearing { degrees: 200.0 }, Bearing { degrees: 100.0 })
+  expect [-5.0, 10.0, 25.0].map(place => curve.at(place, :linear).degrees) == [330.0, 30.0, 90.0]
+  expect curve.at(25.0, :cubic) fails :no_components
 }

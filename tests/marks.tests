@@ -1,6 +1,7 @@
 // Keys that have their own interpolation, or are eased. These tests see only what a user would.
 import keyframes { Interpolation, KeyError, Keyframe, MarkError, Marks, Table, Value }
 import ./helpers { eased, extending, key }
+import ./types { Bearing, Lens, Mismeasured, sloppy_curve }
 
 const step = Marks { interpolation: :step }
 const linear = Marks { interpolation: :linear }
@@ -152,11 +153,67 @@ Switch is Value {
 }
 
 test "a blend that holds still until 1 jumps just before an eased key" {
-  var curve = Table<F64, Switch>.new(before: :extend, after: :extend)
-  curve.add(0.0, Switch { is_on: false })
-  curve.add(3600.0, Switch { is_on: true }, eased)
+  (off, on) = (Switch { is_on: false }, Switch { is_on: true })
+  var curve = extending([key(0.0, off), key(3600.0, on, eased)])
   places = [3599.999, 3599.999999]
   expect places.map(place => curve.at(place, :linear).is_on) == [false, true]
   curve.set_marks(3600.0, Marks {})
   expect places.map(place => curve.at(place, :linear).is_on) == [false, false]
+}
+
+fn bearings_marked(first: Marks, second: Marks = Marks {}) -> Table<F64, Bearing> {
+  extending([
+    key(0.0, Bearing { degrees: 350.0 }, first),
+    key(20.0, Bearing { degrees: 70.0 }, second),
+  ])
+}
+
+test "only a cubic segment needs components, between its keys or beyond them" {
+  (place, along_line, held) = each((10.0, 30.0, 350.0), (-5.0, 330.0, 350.0), (25.0, 90.0, 70.0))
+  expect bearings_marked(Marks {}).at(place, :cubic) fails :no_components
+  expect bearings_marked(linear).at(place, :cubic).degrees == along_line
+  expect bearings_marked(step).at(place, :cubic).degrees == held
+  expect bearings_marked(cubic).at(place, :linear) fails :no_components
+  expect bearings_marked(cubic).at(place, :step).degrees == held
+}
+
+test "an end is extended as its segment is interpolated, whatever the read asks for" {
+  var curve = sloppy_curve(0.25)
+  curve.set_marks(0.0, linear)
+  expect curve.at(-2.0, :cubic).number == -0.75
+  curve.set_marks(0.0, cubic)
+  expect curve.at(-2.0, :linear).number == -1.0
+}
+
+test "a cubic doesn't measure across a cut or an eased key" {
+  var curve = Table<Mismeasured, F64>.new()
+  broken = Mismeasured { place: 0, distance: F64.nan().bits() }
+  curve.add(broken, 1.0)
+  for place in [2, 4] {
+    curve.add(Mismeasured { place, distance: (1.0).bits() }, 2.0)
+  }
+
+  inside = Mismeasured { place: 3, distance: 0 }
+  expect curve.at(inside, :cubic) fails :invalid_distance
+  (position, marks) = each((broken, step), (curve.keys[1].position, eased))
+  curve.set_marks(position, marks)
+  expect curve.at(inside, :cubic) == 2.0
+}
+
+test "an angle eases by its blend, and holds at an eased end without needing components" {
+  both = bearings_marked(eased, eased)
+  expect both.at(5.0, :linear).degrees == 2.5 and both.at(10.0, :linear).degrees == 30.0
+  expect bearings_marked(eased).at(10.0, :linear).degrees == 20.0
+  expect bearings_marked(Marks {}, eased).at(10.0, :linear).degrees == 40.0
+  expect both.at(-5.0, :cubic).degrees == 350.0 and both.at(25.0, :cubic).degrees == 70.0
+}
+
+test "an eased cubic's components go by their slopes, and the rest by the eased fraction" {
+  var curve = Table<F64, Lens>.new()
+  curve.add(0.0, Lens { zoom: 0.0, pan: 0.0 }, eased)
+  curve.add(24.0, Lens { zoom: 8.0, pan: 80.0 })
+  curve.add(48.0, Lens { zoom: 10.0, pan: 90.0 })
+  (place, zoom, pan) = each((12.0, 3.6, 30.0), (36.0, 9.15, 85.0))
+  expect curve.at(place, :cubic).zoom.is_near(zoom, 1e-12)
+  expect curve.at(place, :cubic).pan.is_near(pan, 1e-12)
 }

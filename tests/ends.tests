@@ -1,7 +1,109 @@
-// Blends that are right for their keys, but not for every two values. These tests see only what a
-// user would.
-import keyframes { Keyframe, Table, Value, lerp }
-import ./helpers { spaced }
+// A user's own values, beyond a table's ends. These tests see only what a user would.
+import keyframes { Interpolation, Table, Value, lerp }
+import ./helpers { key, spaced }
+import ./types { Bearing, sloppy_curve }
+
+test "a linear curve is extended by the blend, and a cubic's components by a straight line" {
+  bearings = spaced([Bearing { degrees: 310.0 }, Bearing { degrees: 350.0 }], 1.0)
+  expect bearings.at(2.0, :linear).degrees == 30.0
+  expect bearings.at(2.0, :cubic) fails :no_components
+
+  sloppy = sloppy_curve(0.25)
+  expect sloppy.at(-2.0, :linear).number == -0.75
+  expect sloppy.at(-2.0, :cubic).number == -1.0
+}
+
+// Half a turn is as short one way as the other, and the blend takes it backward from either key.
+test "a half turn carries on the same way past the last key" {
+  bearings = spaced([Bearing { degrees: 0.0 }, Bearing { degrees: 180.0 }], 1.0)
+  expect [0.5, 0.75, 1.0, 1.25, 1.5].map(place => bearings.at(place, :linear).degrees)
+    == [270.0, 225.0, 180.0, 135.0, 90.0]
+}
+
+// A dial that only turns forward, so its way back to a key isn't the way that it came.
+data Dial { degrees: F64, label: Text = "" }
+
+Dial is Value {
+  fn blend(self, to: Dial, fraction: F64) -> Dial {
+    turn = (to.degrees - @degrees).floor_mod(360.0)
+    Dial { ..self, degrees: (@degrees + turn * fraction).floor_mod(360.0) }
+  }
+}
+
+test "a dial keeps its speed past the last key" {
+  dials =
+    Table.of([key(0.0, Dial { degrees: 0.0 }), key(1.0, Dial { degrees: 40.0 })], after: :extend)
+  expect dials.at(1.25, :linear).degrees == 50.0
+}
+
+test "both ends carry on along the blend's own path, and keep the rest of the end key" (
+  start: u16,
+  turn: u16,
+  quarters: i8,
+) {
+  first = Dial { degrees: F64(start % 360), label: "first" }
+  last = Dial { degrees: F64((start % 360 + turn % 360) % 360), label: "last" }
+  place = F64(quarters) / 4.0
+  expected = Dial {
+    degrees: (first.degrees + F64(turn % 360) * place).floor_mod(360.0),
+    label: if place < 1.0 { "first" } else { "last" },
+  }
+
+  dials = spaced([first, last], 1.0)
+  pairs = spaced([[first, last], [last, last]], 1.0)
+  expect dials.at(place, :linear) == expected
+  expect pairs.at(place, :linear) == [expected, last]
+}
+
+// It counts the blends that went into it.
+data Counted { number: F64, blends: Int = 0 }
+
+Counted is Value {
+  component_count = 1
+
+  fn blend(self, to: Counted, fraction: F64) -> Counted {
+    Counted {
+      number: keyframes.lerp(@number, to.number, fraction),
+      blends: @blends + to.blends + 1,
+    }
+  }
+
+  fn component(self, _index: Int) -> F64 { @number }
+  fn set_component(edit self, _index: Int, number: F64) { @number = number }
+}
+
+test "a read before the first key takes one blend, as a read between keys does" {
+  var curve = Table<F64, Counted>.new(before: :extend)
+  curve.add(0.0, Counted { number: 0.0 })
+  curve.add(10.0, Counted { number: 5.0 })
+  interpolation = each(Interpolation.linear, Interpolation.cubic)
+  expect curve.at(-10.0, interpolation) == Counted { number: -5.0, blends: 1 }
+  expect curve.at(5.0, interpolation) == Counted { number: 2.5, blends: 1 }
+}
+
+// Each key says how to get to the next one.
+type Easing = jump | speed_up
+data Eased { number: F64, easing: Easing }
+
+Eased is Value {
+  fn blend(self, to: Eased, fraction: F64) -> Eased {
+    progress = match @easing {
+      :jump => if fraction < 1.0 { 0.0 } else { 1.0 }
+      :speed_up => fraction * fraction
+    }
+
+    Eased { ..self, number: keyframes.lerp(@number, to.number, progress) }
+  }
+}
+
+test "past the last key, it's still the last segment's easing that counts" {
+  easing = each(Easing.all)
+  (earlier, number) = each((Easing.jump, 4.0), (Easing.speed_up, 9.0))
+  curve = spaced([Eased { number: 0.0, easing: earlier }, Eased { number: 4.0, easing }], 1.0)
+  expect curve.at(1.5, :linear) == Eased { number, easing }
+}
+
+// The blends from here on are right for their keys, but not for every two values.
 
 // It blends its logarithm, and shows the table `shown` components, which is 0 or 1.
 data LogGain<shown> { factor: F64, label: Text }
