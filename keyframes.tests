@@ -196,12 +196,12 @@ test "a read between keys succeeds, and is in their range" (pairs: List<(F64, F6
   for interpolation in Interpolation.all { expect_in_range(table_of_finite(pairs), interpolation) }
 }
 
-test "that holds for numbers of any size" (bits: List<(u64, u64)>) {
+test "a read between keys is in their range for numbers of any size" (bits: List<(u64, u64)>) {
   curve = table_of_finite(bits.map(((position, value)) => (any_float(position), any_float(value))))
   for interpolation in Interpolation.all { expect_in_range(curve, interpolation) }
 }
 
-test "it holds whatever the marks, and each key reads back exactly" (
+test "whatever the marks, a read is in its keys' range, and each key reads back exactly" (
   rows: List<(u64, u64, Marks)>,
 ) {
   var curve = Table<F64, F64>.new()
@@ -215,7 +215,7 @@ test "it holds whatever the marks, and each key reads back exactly" (
   }
 }
 
-test "it holds where one segment is too much wider and taller than the next to compare them" {
+test "a cubic stays in range where two segments differ too much in size to compare them" {
   tiny = each(1e-300, -1e-300)
   huge = 1.0 / tiny
   var curve = table_of_finite([(-huge, -huge), (0.0, 0.0), (tiny, tiny)])

@@ -12,7 +12,7 @@ test "lerp arrives exactly, as the plain formula doesn't" {
   expect lerp(3.0, -F64.infinity(), 1.0) == -F64.infinity()
 }
 
-test "that holds for any two numbers, and it carries on in the same direction" (
+test "lerp arrives exactly for any two numbers, and carries on in the same direction" (
   from: F64,
   to: F64,
 ) {
@@ -40,7 +40,7 @@ test "nearest_whole agrees with round" (number: F64, whole: SafeInt, eighths: u8
   expect_as_round_does(F64(whole) + F64(eighths) / 8.0)
 }
 
-test "it does on each side of a half, and of the limits" {
+test "nearest_whole agrees with round on each side of a half, and of a SafeInt's limits" {
   edge = each(0.0, 0.5, 1.5, 2.5, F64(1 << 52) - 0.5, F64(1 << 53), F64.infinity(), F64.nan())
   number = each(edge.nextafter(0.0), edge, edge.nextafter(F64.infinity()))
   expect_as_round_does(each(number, -number))

@@ -131,8 +131,13 @@ fn expect_fades_out<shown>() {
   expect curve.at(11.0, :linear) == LogGain<shown> { factor: 0.0, label: "quiet" }
 }
 
-test "a gain fades all the way to 0, and keeps the last key's label" { expect_fades_out<0>() }
-test "it does if it's a component too" { expect_fades_out<1>() }
+test "a gain that isn't a component fades all the way to 0, and keeps the last key's label" {
+  expect_fades_out<0>()
+}
+
+test "a gain that's a component fades all the way to 0, and keeps the last key's label" {
+  expect_fades_out<1>()
+}
 
 // The textbook slerp, which has no case for equal directions.
 data Direction { x: F64, y: F64, is_checked: Bool, label: Text = "" }
@@ -161,7 +166,7 @@ test "a turntable comes round to its keys' directions again" {
   expect spaced([first, last], 0.3).at(0.1 * 3.0, :linear).is_near(0.0, 1.0)
 }
 
-test "any turn carries on as its blend does, beside a component or in an array" (
+test "after the end, any turn carries on as its blend does, beside a component or in an array" (
   start: u16,
   turn: u8,
   is_checked: Bool,
@@ -206,7 +211,7 @@ fn expect_own_fade<shown>(to: F64, place: F64) {
   expect gain.factor.is_near(own.factor, 1e-12) and gain.label == "quiet"
 }
 
-test "any fade carries on as its blend does" (decades: u8, widths: u16) {
+test "after the end, any fade carries on as its blend does" (decades: u8, widths: u16) {
   to = (0.1).pow(F64(decades))
   place = 0.15 + 0.1 * F64(widths)
   expect_own_fade<0>(to, place)

@@ -1,5 +1,5 @@
 // Tables that have a floor or a ceiling. These tests see only what a user would.
-import keyframes { Extrapolation, Interpolation, Keyframe, LimitError, Marks, Table, Value }
+import keyframes { Extrapolation, Interpolation, LimitError, Marks, Table, Value }
 import vectors { vec2 }
 import ./helpers { eased, extending, key, spaced }
 import ./types { Bearing, Lens }
@@ -115,7 +115,7 @@ test "either limit can be cleared" {
   expect curve.at(950.0, :linear).is_near(110.0, 1e-12)
 }
 
-test "each component stops by itself" {
+test "each component stops at its own limit" {
   var curve = extending([key(0.0, vec2(0.0, 4.0)), key(10.0, vec2(10.0, 2.0))])
   curve.set_limits(vec2(-100.0, 0.0), vec2(25.0, 100.0))
   interpolation = each(Interpolation.linear, Interpolation.cubic)
@@ -141,7 +141,7 @@ test "limits outlast other edits, and don't rescue a read that's too far or refu
   expect curve.at(each(680.0, 950.0), :linear) fails :after_end
 }
 
-test "a value that's too large for its type still fails" {
+test "a limit doesn't rescue a value that's too large for its type" {
   var bytes = extending<F64, u8>([key(0.0, 100), key(10.0, 200)])
   bytes.set_limits(ceiling: 240)
   expect bytes.at(13.0, :linear) == 230 and bytes.at(15.0, :linear) == 240
@@ -156,7 +156,7 @@ test "a value that's too large for its type still fails" {
   ) fails :overflow
 }
 
-test "a value has to be valid both before and after it stops at a limit" {
+test "beyond an end, a value has to be valid both before and after it stops at a limit" {
   var curve = extending([key(0.0, pair(0.0, 4.0)), key(1.0, pair(2.0, 5.0))])
   expect curve.at(3.0, :linear) == pair(6.0, 7.0)
   curve.set_limits(ceiling: pair(99.0, 6.0))
@@ -211,7 +211,7 @@ test "between keys, a component stops at a limit that's in their range" {
   expect [9.0, 21.0, 29.9].map(place => curve.at(place, interpolation)) == [100.0, 100.0, 0.0]
 }
 
-test "between two keys that are beyond a limit, it comes as near as their range allows" {
+test "between two keys that are beyond a limit, a read comes as near to it as their range allows" {
   interpolation = each(Interpolation.linear, Interpolation.cubic)
   expect [15.0, 35.0].map(place => out_of_bounds().at(place, interpolation)) == [120.0, -20.0]
 }
@@ -224,7 +224,7 @@ test "a step between keys keeps the earlier one's value, whatever the later one 
   expect curve.at(25.0, each(Interpolation.all)) == 140.0
 }
 
-test "between keys too, a value has to be valid both before and after it stops" {
+test "between keys, a value has to be valid both before and after it stops at a limit" {
   var curve = extending([key(0.0, pair(0.0, 4.0)), key(8.0, pair(16.0, 12.0))])
   curve.set_limits(ceiling: pair(99.0, 6.0))
   interpolation = each(Interpolation.linear, Interpolation.cubic)

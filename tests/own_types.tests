@@ -1,5 +1,5 @@
 // Tables of a user's own types. These tests see only what a user would.
-import keyframes { Interpolation, Keyframe, Marks, Position, Table, Value }
+import keyframes { Interpolation, Marks, Position, Table, Value }
 import vectors { vec2, vec3, vec4 }
 import ./helpers { key, spaced }
 import ./types { Bearing, Mismeasured, Sloppy, sloppy_curve }

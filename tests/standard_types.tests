@@ -1,6 +1,6 @@
 // Tables of the types that the package supports as they are.
 import keyframes { Interpolation, Position, Table, Value }
-import vectors { Vec2, Vec3, Vec4, vec2, vec3, vec4 }
+import vectors { Vec2, vec2, vec3, vec4 }
 import ./helpers { spaced }
 
 fn fraction_at<P: Position>(start: P, place: P, end: P) -> F64 {
@@ -71,7 +71,7 @@ test "rounding to a type never leaves the range" (
   expect_in_range(floats.filter(number => number.is_finite()), interpolation)
 }
 
-test "that holds for the largest whole numbers, where an F64 has no digits to spare" (
+test "the largest whole numbers stay in range, though an F64 has no digits to spare" (
   offsets: List<u8>,
   interpolation: Interpolation,
 ) {

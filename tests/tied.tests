@@ -1,5 +1,5 @@
 // Values whose components depend on each other. These tests see only what a user would.
-import keyframes { Interpolation, Keyframe, Marks, Table, Value, lerp }
+import keyframes { Interpolation, Marks, Table, Value, lerp }
 import vectors { vec2, vec3, vec4 }
 import ./helpers { spaced }
 import /demo/readme_types { Band }
@@ -197,7 +197,7 @@ Interval is Value {
 
 fn interval(like: Band) -> Interval { Interval { low: like.low, high: like.high } }
 
-test "a read fails where its numbers cross, and doesn't crash" {
+test "a read fails where a band's numbers cross, and doesn't crash" {
   // The low sets off at once, while the high is still at rest in its trough.
   crossing = spaced([band(0.0, 50.0), band(10.0, 10.0), band(20.0, 20.0)], 10.0)
   expect crossing.at(12.0, :cubic) fails :invalid_value
@@ -264,7 +264,7 @@ test "tied numbers read as free ones do unless they cross, alone or in any conta
   expect_alike(drawn.curve_of(b => [[b[0], b[1]], [b[2], b[3]]]), fours, how)
 }
 
-test "a band that doesn't tell the table is never out of range, or beyond a limit that applies" (
+test "a band that doesn't say it's tied is never out of range, or beyond a limit that applies" (
   drawn: Drawn,
   how: Interpolation,
 ) {

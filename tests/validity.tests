@@ -1,5 +1,5 @@
 // Values whose type says which of them are valid. These tests see only what a user would.
-import keyframes { Interpolation, Keyframe, ReadError, Table, Value }
+import keyframes { Interpolation, ReadError, Table, Value }
 import vectors { vec2, vec3, vec4 }
 import ./helpers { extending, key }
 import ./types { Bearing }
