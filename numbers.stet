@@ -1,9 +1,9 @@
 // Arithmetic on single numbers, which works over the whole range of F64.
 
-// The number that's a fraction of the way from one finite number to another. For a fraction from 0
-// to 1 it never leaves their range, as the plain formula can when it rounds or overflows, and at 1
-// it's exactly `to`. Any other fraction continues the line, and gives an infinity if that's too
-// large.
+// The number that's a fraction of the way from one number to another. At 1 it's exactly `to`, even
+// if that's infinite, which a fade to 0 relies on. At any other fraction, both have to be finite.
+// From 0 to 1 it never leaves their range, as the plain formula can when it rounds or overflows.
+// Beyond that it continues the line, and gives an infinity if that's too large.
 pub fn lerp(from: F64, to: F64, fraction: F64) -> F64 {
   claim if from.abs() <= 1e50 and to.abs() <= 1e50 and 0.0 <= fraction <= 1.0 {
     min(from, to) <= result <= max(from, to)

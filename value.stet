@@ -10,8 +10,11 @@ pub data Overflow {}
 pub trait Value: Copy + Owned {
   // The value that's a fraction of the way from this one to another. Between keys, the fraction
   // is from 0 to 1. To extend a curve, it's below 0 before the start, and above 1 after the end.
-  // At 1, whatever the blend can move has to arrive at `to`. After the end, the table also blends a
-  // little way back from the last key, and from there to the extended value.
+  //
+  // At 1, whatever the blend can move has to arrive at `to`, and the rest has to stay as it is in
+  // `self`. That's how a read after the end gets the last key's label. The table blends a little
+  // way back from that key, with the keys in reverse, and then from there to the extended value. So
+  // a blend has to fail, and not panic, for two values that it can't join.
   blend(self, to: Self, fraction: F64) -> Self fails Overflow uses nothing
 
   // Whether a table may hold or return this value. It's only asked if the components are finite.
@@ -53,8 +56,9 @@ pub trait Value: Copy + Owned {
   internal const is_standard_value: Bool = false
 }
 
-// The number that's a fraction of the way from one finite number to another, for writing a `blend`.
-// It stays in their range for a fraction from 0 to 1, and continues the line for any other.
+// The number that's a fraction of the way from one number to another, for writing a `blend`. At 1
+// it's exactly `to`, even if that's infinite, as the logarithm of a fade to 0 is. Otherwise both
+// have to be finite. It stays in their range from 0 to 1, and continues the line beyond that.
 pub fn lerp(from: F64, to: F64, fraction: F64) -> F64 { numbers.lerp(from, to, fraction) }
 
 // A ready-made `blend`, which moves each component in a straight line, and takes the rest of the

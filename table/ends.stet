@@ -11,7 +11,7 @@ fn Table.before_start(self, position: P, requested: Interpolation) -> V {
     :extend if not first.marks.eased and @has_slope(0, requested) => {
       second = @keys[1]
       widths = ratio(position, first.position, first.position, second.position)
-      extended(first.value, second.value, -widths, first.interpolation_in(requested))
+      checked_blend(first.value, second.value, -widths, first.interpolation_in(requested))
     }
     :hold | :extend => first.value
   }
@@ -27,7 +27,7 @@ fn Table.after_end(self, position: P, requested: Interpolation) -> V {
       previous = @keys[@keys.size - 2]
       interpolation = previous.interpolation_in(requested)
       widths = ratio(last.position, position, previous.position, last.position)
-      beyond = extended(previous.value, last.value, 1.0 + widths, interpolation)
+      beyond = checked_blend(previous.value, last.value, 1.0 + widths, interpolation)
       with_rest_of_last(previous.value, last.value, beyond, interpolation)
     }
     :hold | :extend => last.value
@@ -35,7 +35,8 @@ fn Table.after_end(self, position: P, requested: Interpolation) -> V {
 }
 
 // A blend takes whatever it can't move, such as a label, from its first value, so `beyond` has the
-// previous key's. Going all the way to it from a value that has the last key's puts that right.
+// previous key's. Arriving at it from a value that has the last key's puts that right. There are
+// three outcomes, and the first one that works is the answer.
 inline fn with_rest_of_last<V: Value>(
   previous: V,
   last: V,
@@ -47,16 +48,32 @@ inline fn with_rest_of_last<V: Value>(
     or (fails ReadError.no_components and interpolation == :cubic and V.component_count == 0)
     or (fails ReadError.invalid_value and not V.is_standard_value)
 
-  // `beyond` is often equal to the last key. A user's blend, such as a slerp, may give NaN for
-  // equal values, in a number that the table can't see. So it starts from a little way back.
-  if not V.is_standard_value
-      and try_extended(last, previous, run_up, :linear) is some(start)
-      and try_extended(start, beyond, 1.0, interpolation) is some(value) {
-    return value
+  // 1. It arrives from a little way before the last key. `beyond` is often equal to that key, and a
+  // user's blend, such as a slerp, may give NaN for equal values, where the table can't see it.
+  if not V.is_standard_value {
+    if arrive_with_run_up(previous, last, beyond, interpolation) is some(value) { return value }
   }
 
-  // `beyond` fits its type, even if the blend can't get there from the last key.
-  extended(last, beyond, 1.0, interpolation) catch Overflow(_) { beyond }
+  // 2. It arrives from the last key itself. If that value is invalid, the read fails.
+  checked_blend(last, beyond, all_the_way, interpolation) catch Overflow(_) {
+    // 3. The blend can't get there from the last key. `beyond` fits its type, so it stands, with
+    // the rest of the previous key.
+    beyond
+  }
+}
+
+// Goes a little way back from the last key, with the two keys in reverse, and from there to
+// `beyond`. Returns none if either blend fails, for any reason.
+inline fn arrive_with_run_up<V: Value>(
+  previous: V,
+  last: V,
+  beyond: V,
+  interpolation: Interpolation,
+) -> V? {
+  claim if result is some(value) { is_valid_value(value) }
+
+  start = checked_blend(last, previous, run_up, :linear) catch _ { return none }
+  checked_blend(start, beyond, all_the_way, interpolation) catch _ { return none }
 }
 
 // A share of the last segment, about 0.0618. It's far from every simple fraction, so a turn that's
@@ -64,19 +81,18 @@ inline fn with_rest_of_last<V: Value>(
 // that round numbers still blend exactly.
 const run_up = 1_036_889.0 / 16_777_216.0
 
-inline fn try_extended<V: Value>(
+// The fraction that arrives. Whatever moves is as it is in `to`, and the rest is as it is in
+// `from`.
+const all_the_way = 1.0
+
+// Blends by any fraction, and fails unless the result is finite and valid. Unlike a read between
+// keys, it doesn't keep the result in the range of the two values.
+inline fn checked_blend<V: Value>(
   from: V,
   to: V,
   fraction: F64,
   interpolation: Interpolation,
-) -> V? {
-  claim if result is some(value) { is_valid_value(value) }
-
-  extended(from, to, fraction, interpolation) catch _ { return none }
-}
-
-// The value at a fraction of the way from one value to another, which may be outside their range.
-inline fn extended<V: Value>(from: V, to: V, fraction: F64, interpolation: Interpolation) -> V {
+) -> V {
   claim if succeeds { is_valid_value(result) }
   claim succeeds
     or fails Overflow
