@@ -1,5 +1,9 @@
 // This file is only here for its proofs, and the package's users can't import it.
 
+// What the proofs share.
+part proofs/terms, proofs/worst_case
+
+// The proofs, by subject.
 part proofs/cuts, proofs/limits, proofs/own_types, proofs/positions, proofs/success
 part proofs/tied, proofs/values
 
@@ -79,11 +83,3 @@ pub fn read_numbers_and_vectors(position: F64) {
   _ = read_safely(Table<F64, F64>.new(), position, :cubic)
   _ = read_safely(Table<F64, Vec3<F64>>.new(), position, :cubic)
 }
-
-// The position is between the key at `index` and the next one.
-spec fn is_in_segment<P: Position, V: Value>(curve: Table<P, V>, index: Size, position: P) -> Bool {
-  index + 1 < curve.keys.size
-    and curve.keys[index].position < position < curve.keys[index + 1].position
-}
-
-spec fn in_range(number: F64, a: F64, b: F64) -> Bool { a <= number <= b or b <= number <= a }

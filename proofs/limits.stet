@@ -88,13 +88,3 @@ spec fn stopped(curve: Table<Unruly, Wild>, number: F64) -> F64 {
   if curve.ceiling() is some(ceiling) and number > ceiling.number { return ceiling.number }
   number
 }
-
-spec fn is_allowed<P: Position>(curve: Table<P, Wild>, number: F64) -> Bool {
-  (if curve.floor() is some(floor) { floor.number <= number })
-    and (if curve.ceiling() is some(ceiling) { number <= ceiling.number })
-}
-
-spec fn is_beyond_an_end<P: Position, V: Value>(curve: Table<P, V>, position: P) -> Bool {
-  (curve.keys.first() is some(first) and position < first.position)
-    or (curve.keys.last() is some(last) and position > last.position)
-}

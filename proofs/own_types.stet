@@ -2,32 +2,6 @@
 
 part of proved
 
-// A position with the worst possible measure. Each one holds the bits of its distance from any
-// other, and a proof covers every table, so each distance that a read asks for can be any F64.
-pub data Unruly { place: Int, distance: u64, half: u64 }
-Unruly is Ordered
-
-Unruly is Position {
-  fn distance_to(self, later: Unruly) -> F64 {
-    if self == later { 0.0 } else { F64.from_bits(later.distance) }
-  }
-
-  fn half_distance_to(self, later: Unruly) -> F64 { F64.from_bits(later.half) }
-}
-
-// A value with the worst possible blend, which returns whatever number the key says. Each key also
-// names a number that its check refuses, so any step of a read can be the one that's invalid.
-pub data Wild { number: F64, answer: F64, banned: F64 }
-
-Wild is Value {
-  component_count = 1
-
-  fn blend(self, _to: Wild, _fraction: F64) -> Wild { Wild { ..self, number: @answer } }
-  fn is_valid_in_table(self) -> Bool { @number != @banned }
-  fn component(self, _index: Int) -> F64 { @number }
-  fn set_component(edit self, _index: Int, number: F64) { @number = number }
-}
-
 // A position that's ordered by one field and then by another, which can be NaN.
 pub data Timecode { shot: i16, seconds: F64 }
 Timecode is Ordered
@@ -175,14 +149,4 @@ pub fn read_with_little_work(
   claim Wild.is_valid_in_table.calls.size <= blends + Int(has_limits)
 
   curve.at(position, interpolation)
-}
-
-spec fn is_inside<P: Position, V: Value>(curve: Table<P, V>, position: P) -> Bool {
-  curve.keys.first() is some(first)
-    and curve.keys.last() is some(last)
-    and first.position < position < last.position
-}
-
-spec fn is_after_end<P: Position, V: Value>(curve: Table<P, V>, position: P) -> Bool {
-  curve.keys.last() is some(last) and position > last.position
 }

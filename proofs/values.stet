@@ -9,13 +9,8 @@ fn read_number<V: Value + Number>(
   position: F64,
   interpolation: Interpolation,
 ) -> V {
-  claim if succeeds and index + 1 < curve.keys.size {
-    from = curve.keys[index]
-    to = curve.keys[index + 1]
-    if from.position < position < to.position {
-      F64(from.value) <= F64(result) <= F64(to.value)
-        or F64(to.value) <= F64(result) <= F64(from.value)
-    }
+  claim if succeeds and is_in_segment(curve, index, position) {
+    in_range(F64(result), F64(curve.keys[index].value), F64(curve.keys[index + 1].value))
   }
 
   curve.at(position, interpolation)
