@@ -64,7 +64,16 @@ pub fn read_both_ways(
 
   var free = copy curve
   free.set_limits() catch _ { panic("clearing the limits can't fail") }
-  (outcome_of(free, position, interpolation), outcome_of(curve, position, interpolation))
+  unlimited = outcome_of(free, position, interpolation)
+  limited = outcome_of(curve, position, interpolation)
+
+  // Only a stop can fail a read that succeeds without limits. Without this step, the claims above
+  // need a long search, which doesn't always find their proof.
+  prove if unlimited is :value(plain) and limited is :failure(reason) {
+    reason == :invalid_value and not is_allowed(curve, plain.number)
+  }
+
+  (unlimited, limited)
 }
 
 fn outcome_of(
