@@ -139,14 +139,26 @@ pub fn read_with_little_work(
   position: Unruly,
   interpolation: Interpolation,
 ) -> Wild {
+  // After the end, one blend extends the curve, two make the run-up, and one more is tried if that
+  // fails.
   spec blends = if is_after_end(curve, position) { 4 } else { 1 }
   spec has_limits = curve.limits is not none
 
+  // A cubic takes three ratios of two distances, for its fraction and each neighbour's width.
   claim Unruly.distance_to.calls.size <= 6
   claim Unruly.half_distance_to.calls.size <= 6
   claim Wild.blend.calls.size <= blends
-  claim Wild.component.calls.size <= if has_limits { 27 } else { 14 }
   claim Wild.is_valid_in_table.calls.size <= blends + Int(has_limits)
+
+  // A cubic between keys reads the most components. It reads 4 from the nearest keys. Then it reads
+  // the value's and its two keys' three times: to check the range, to pull it in, and to check
+  // again.
+  claim if not has_limits { Wild.component.calls.size <= 13 }
+
+  // A stop at the ceiling reads 7 more: the value's, the floor's, the ceiling's twice, the two
+  // keys' and the value's again. A Wild holds the number that it's given, so it needs no further
+  // check.
+  claim if has_limits { Wild.component.calls.size <= 13 + 7 }
 
   curve.at(position, interpolation)
 }
