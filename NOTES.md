@@ -52,8 +52,8 @@
   1. So a blend that holds still until 1 jumps that much early.
 - After the last key, the extended value has to be valid both before and after it's given the rest of
   the last key. If it isn't, the read fails with `:invalid_value`.
-- If the blend can't go back from the last key, or on from there, it goes straight from the last key
-  to the extended value. If that overflows too, the read gives the extended value as it is, with the
+- After the last key, the table starts from that key itself if the blend can't go back from it, or
+  on from there. If that overflows too, the read gives the extended value as it is, with the
   previous key's label.
 - A blend that gives NaN for equal or opposite values, in a type with no check, can still give one
   after the end. That's if the curve comes round to the point that's about 0.0618 of the last segment
