@@ -161,8 +161,8 @@ type Expected { numbers: [F64; max_noted] = [0.0; max_noted], is_out_of_range: B
 // so no answer depends on it.
 const max_noted = 16
 
-inline fn Expected.note(edit self, component: Size, number: F64) {
-  if component < max_noted { @numbers[component] = number }
+inline fn Expected.note(edit self, component: Int, number: F64) {
+  if 0 <= component < max_noted { @numbers[component] = number }
 }
 
 // This compares bits so that, for a plain `set_component`, the compiler can see that they match.

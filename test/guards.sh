@@ -1,6 +1,8 @@
 #!/bin/sh
-# Proving a program that uses the package warns of no guard in it.
+# Adding the package, or proving a program that uses it, warns of no guard in it.
 . test/new_project.sh
+
+if grep 'could panic' add_report; then exit 1; fi
 
 {
   echo 'import local/keyframes { Table }'

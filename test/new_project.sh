@@ -6,4 +6,4 @@ project=$(mktemp -d)
 trap 'rm -rf "$project"' EXIT
 cd "$project"
 cp "$package/package.stet" .
-stet add "$package" local/keyframes
+stet add "$package" local/keyframes > add_report 2>&1 || { cat add_report; exit 1; }
