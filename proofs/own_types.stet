@@ -157,8 +157,12 @@ pub fn read_with_little_work(
 
   // A stop at the ceiling reads 7 more: the value's, the floor's, the ceiling's twice, the two
   // keys' and the value's again. A Wild holds the number that it's given, so it needs no further
-  // check.
-  claim if has_limits { Wild.component.calls.size <= 13 + 7 }
+  // check. The three places are claimed apart only because that's quicker to prove.
+  claim if has_limits and is_before_start(curve, position) { Wild.component.calls.size <= 13 + 7 }
+  claim if has_limits and is_after_end(curve, position) { Wild.component.calls.size <= 13 + 7 }
+  claim if has_limits and not is_beyond_an_end(curve, position) {
+    Wild.component.calls.size <= 13 + 7
+  }
 
   curve.at(position, interpolation)
 }
